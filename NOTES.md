@@ -1,0 +1,25 @@
+# Notes
+
+## Open questions about the spec
+- **Should a household that is far behind get every popular session until it has caught up?** The
+  spec says that the one that has had the fewest gets it, and that tallies carry exactly, so it
+  does. That happens after a long absence, after dropping a wish that ruled out evenings, and to a
+  newcomer. For a newcomer, the command warns, and the caretaker can start it from another
+  household's tally instead of from zero.
+- **Is a lost session made up with an extra one?** Every open session is dealt, so there is none to
+  spare. The household that lost it is first in line among its equals, and the building as a whole
+  shares the shortfall.
+- **Is "a year" the calendar year?** It is taken to be 1 January to 31 December, with ISO week
+  numbers. So 1 January 2027 is in week 53, and week 1 follows as a second odd week.
+
+## Rules that must always hold
+1. Nobody else has the laundry room during my session.
+2. I never get a session that I ruled out, or one when the room is closed.
+3. A popular session never goes to a neighbor who has had more of them than I have, if I could
+   have taken it.
+4. No open session stands empty if some household could take it.
+5. A session that I lose to a closure isn't counted as one that I had, and I'm owed it until it
+   has been made up.
+6. My tally is exactly what I brought forward plus what the chart gives me, and next year starts
+   from it.
+7. Odd and even weeks are the ones in a Swedish calendar, also when week 1 follows week 53.
