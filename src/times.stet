@@ -1,0 +1,89 @@
+// The ways in which the caretaker names a time, for sessions, closures and wishes.
+import json { Json }
+import time
+import ./almanac { Day, Weekday }
+
+// Minutes since midnight, where the last one is 24:00.
+pub type Minute = Int where 0 <= it <= 24 * 60
+
+// A part of a day, written as 17:00-20:00.
+pub data Hours { start: Minute, end: Minute } where start < end
+
+pub Hours is Shown, FromText {
+  misfit = "must be hours within one day, such as 17:00-20:00"
+
+  fn text(self) -> Text { "{clock_text(@start)}-{clock_text(@end)}" }
+
+  fn read(text: Str) -> Hours? {
+    (before, after) = text.cut('-')
+    start = try read_clock(before)
+    end = try read_clock(try after)
+    if start < end { Hours { start, end } } else { none }
+  }
+}
+
+fn clock_text(minute: Minute) -> Text { "{(minute / 60).zero_pad(2)}:{(minute % 60).zero_pad(2)}" }
+
+fn read_clock(text: Str) -> Minute? {
+  if text == "24:00" { return 24 * 60 }
+  if text.size != "00:00".size { return none }
+  clock = try time.TimeOfDay.parse(text)
+  clock.hour * 60 + clock.minute
+}
+
+pub spec fn Hours.has(self, minute: Int) -> Bool { @start <= minute < @end }
+
+// A session may start at the moment that another one ends.
+pub fn Hours.overlaps(self, other: Hours) -> Bool {
+  claim result == any minute: Int { @has(minute) and other.has(minute) }
+
+  spec both_begun = max(@start, other.start)
+  prove if @start < other.end and other.start < @end { @has(both_begun) and other.has(both_begun) }
+  @start < other.end and other.start < @end
+}
+
+// One date, or a run of them that includes both ends, written as 2027-07-01..2027-07-14.
+pub data Dates { first: time.Date, last: time.Date } where first <= last
+
+pub Dates is Shown, FromText {
+  misfit = "must be a date, or a first and a last date such as 2027-07-01..2027-07-14"
+
+  fn text(self) -> Text { "{@first}..{@last}" }
+
+  fn read(text: Str) -> Dates? {
+    (before, after) = text.cut_text("..")
+    first = try time.Date.parse(before)
+    last = try time.Date.parse(after else before)
+    if first <= last { Dates { first, last } } else { none }
+  }
+}
+
+pub type Weeks = odd | even
+
+// This goes by the week's number, and not by counting weeks, since week 1 may follow week 53.
+pub fn Weeks.of(day: Day) -> Weeks {
+  if day.week % 2 == 1 { :odd } else { :even }
+}
+
+pub type Weekdays = List<Weekday> where it.size > 0, "must name at least one day"
+
+// The times that match all of the parts that are given.
+pub data When {
+  dates: Dates? = none,
+  weeks: Weeks? = none,
+  days: Weekdays? = none,
+  hours: Hours? = none,
+}
+  where dates is not none or weeks is not none or days is not none or hours is not none,
+    "must have dates, weeks, days or hours"
+
+pub When is Json
+
+// Says whether any of a session falls at such a time.
+pub fn When.touches(self, day: Day, hours: Hours) -> Bool {
+  if @dates is some(dates) and not (dates.first <= day.date <= dates.last) { return false }
+  if @weeks is some(weeks) and weeks != Weeks.of(day) { return false }
+  if @days is some(days) and not days.has(day.weekday) { return false }
+  if @hours is some(own) and not own.overlaps(hours) { return false }
+  true
+}
