@@ -1,0 +1,115 @@
+// What the caretaker supplies: session times, closures, and each household's wishes.
+import format
+import json { Json }
+import unicode
+import ./almanac { Day, Weekday }
+import ./times { Hours, Weekdays, Weeks, When }
+
+// Text that goes on the chart.
+pub type Label = Text where is_label(it), "must be one line of text that isn't blank"
+
+fn is_label(text: Str) -> Bool {
+  not unicode.trim(text).is_empty() and not text.chars.any(char => char.is_unsafe_to_print())
+}
+
+// A session that comes back every week.
+pub data Slot {
+  hours: Hours,
+  days: Weekdays = [:monday, :tuesday, :wednesday, :thursday, :friday, :saturday, :sunday],
+  is_popular: Bool = false,
+}
+
+pub data Closure { when: format.Flat<When>, reason: Label }
+pub data Household { name: Label, weeks: Weeks? = none, never: List<When> = [] }
+
+data File {
+  name: Label,
+  sessions: List<Slot>,
+  closures: List<Closure> = [],
+  households: List<Household>,
+}
+
+pub Slot is Json { is_popular as "popular" }
+pub Closure is Json
+File is Json
+
+pub fn Household.accepts(self, day: Day, hours: Hours) -> Bool {
+  if @weeks is some(weeks) and weeks != Weeks.of(day) { return false }
+  not @never.any(when => when.touches(day, hours))
+}
+
+pub type Building {
+  pub readonly name: Label,
+  pub readonly slots: List<Slot>,
+  pub readonly closures: List<Closure>,
+  pub readonly households: List<Household>,
+}
+  claim are_apart(@slots)
+  claim have_different_names(@households)
+
+pub spec fn are_apart(slots: [Slot]) -> Bool {
+  every later in 0..slots.size {
+    every earlier in 0..later { shared_day(slots[earlier], slots[later]) is none }
+  }
+}
+
+pub spec fn have_different_names(households: [Household]) -> Bool {
+  every later in 0..households.size {
+    every earlier in 0..later { households[earlier].name != households[later].name }
+  }
+}
+
+// Returns a day on which the two would need the room at the same time.
+fn shared_day(a: Slot, b: Slot) -> Weekday? {
+  if not a.hours.overlaps(b.hours) { return none }
+  a.days.first_where(day => b.days.has(day))
+}
+
+pub type Mistake = no_sessions | no_households | overlap(Weekday, Hours, Hours) | same_name(Text)
+
+Mistake is Shown {
+  fn text(self) -> LogLine {
+    match self {
+      :no_sessions => "there are no sessions"
+      :no_households => "there are no households"
+      :overlap(day, a, b) => "the sessions {a} and {b} overlap on {day.name}s"
+      :same_name(name) => "two households are called {name}"
+    }
+  }
+}
+
+pub fn read(source: [u8]) -> Building {
+  File { name, sessions, closures, households } = json.decode_strict<File>(source)
+  if sessions.is_empty() { fail Mistake.no_sessions }
+  if households.is_empty() { fail Mistake.no_households }
+  check_slots(sessions)
+  check_names(households)
+  Building { name, slots: sessions, closures, households }
+}
+
+fn check_slots(slots: [Slot]) {
+  claim succeeds == are_apart(slots)
+
+  for at, later in slots {
+    invariant are_apart(slots[..at])
+
+    for earlier in slots[..at] {
+      if shared_day(earlier, later) is some(day) {
+        fail Mistake.overlap(day, earlier.hours, later.hours)
+      }
+    }
+  }
+}
+
+// Names that differ only in case or spacing would look like one household on the door.
+fn check_names(households: [Household]) {
+  claim if succeeds { have_different_names(households) }
+
+  var seen = Set<Text>()
+  for at, household in households {
+    invariant have_different_names(households[..at])
+    invariant every earlier in households[..at] { seen.has(unicode.name_key(earlier.name)) }
+
+    if not seen.add(unicode.name_key(household.name)) { fail Mistake.same_name(household.name) }
+  }
+}
