@@ -40,6 +40,8 @@ pub fn Household.accepts(self, day: Day, hours: Hours) -> Bool {
 
 pub type Building {
   pub readonly name: Label,
+  // These are in the order that a day is dealt. The popular ones come first, so that the ordinary
+  // ones can go to households that don't have that day's evening.
   pub readonly slots: List<Slot>,
   pub readonly closures: List<Closure>,
   pub readonly households: List<Household>,
@@ -82,9 +84,10 @@ pub fn read(source: [u8]) -> Building {
   File { name, sessions, closures, households } = json.decode_strict<File>(source)
   if sessions.is_empty() { fail Mistake.no_sessions }
   if households.is_empty() { fail Mistake.no_households }
-  check_slots(sessions)
+  slots = sessions.sorted_by(slot => (not slot.is_popular, slot.hours.start))
+  check_slots(slots)
   check_names(households)
-  Building { name, slots: sessions, closures, households }
+  Building { name, slots, closures, households }
 }
 
 fn check_slots(slots: [Slot]) {

@@ -1,0 +1,72 @@
+// Lays the building's weekly sessions and its closures over the days of a year.
+import ./almanac { Day }
+import ./building { Building, Closure, Slot }
+import ./times { Hours }
+
+pub data Session { day: Day, hours: Hours, is_popular: Bool, closed_for: Text? }
+
+pub spec fn clash(a: Session, b: Session) -> Bool {
+  a.day.date == b.day.date and a.hours.overlaps(b.hours)
+}
+
+pub spec fn never_clash(sessions: [Session]) -> Bool {
+  every later in 0..sessions.size {
+    every earlier in 0..later { not clash(sessions[earlier], sessions[later]) }
+  }
+}
+
+pub spec fn shows_closures(session: Session, closures: [Closure]) -> Bool {
+  (session.closed_for is not none)
+    == any closure in closures { closure.when.value.touches(session.day, session.hours) }
+}
+
+// Returns the sessions in the order that they're dealt.
+pub fn sessions_of(house: Building, days: [Day]) -> List<Session> {
+  claim if almanac.is_in_order(days) { never_clash(result) }
+  claim every session in result { shows_closures(session, house.closures) }
+
+  var sessions = List<Session>()
+  for at, day in days {
+    invariant if almanac.is_in_order(days) { never_clash(sessions) }
+    invariant if almanac.is_in_order(days) and at < days.size {
+      every session in sessions { session.day.date < days[at].date }
+    }
+
+    invariant every session in sessions { shows_closures(session, house.closures) }
+
+    sessions.append(sessions_on(house, day))
+  }
+
+  sessions
+}
+
+fn sessions_on(house: Building, day: Day) -> List<Session> {
+  claim never_clash(result)
+  claim every session in result {
+    session.day == day and shows_closures(session, house.closures)
+  }
+
+  var sessions = List<Session>()
+  for at, slot in house.slots {
+    invariant never_clash(sessions)
+    invariant every session in sessions {
+      session.day == day and shows_closures(session, house.closures)
+    }
+
+    invariant every session in sessions {
+      every later in at..house.slots.size {
+        not (house.slots[later].days.has(day.weekday)
+          and session.hours.overlaps(house.slots[later].hours))
+      }
+    }
+
+    if slot.days.has(day.weekday) { sessions.push(session_at(slot, day, house.closures)) }
+  }
+
+  sessions
+}
+
+fn session_at(slot: Slot, day: Day, closures: [Closure]) -> Session {
+  closure = closures.first_where(closure => closure.when.value.touches(day, slot.hours))
+  Session { day, hours: slot.hours, is_popular: slot.is_popular, closed_for: closure?.reason }
+}
