@@ -10,3 +10,30 @@ pub fn day_at(text: Str) -> Day {
 }
 
 pub fn hours_at(text: Str) -> Hours { Hours.read(text) else panic("those are hours") }
+
+// Three ordinary sessions and a popular evening, every day.
+pub const four_a_day = `{"hours":"07:00-10:00"},{"hours":"10:00-13:00"},{"hours":"13:00-17:00"},`
+  + `{"hours":"17:00-21:00","popular":true}`
+
+pub const evenings = `{"hours":"17:00-21:00","popular":true}`
+
+// Each argument is the inside of a JSON list.
+pub fn building_file(sessions: Str, households: Str, closures: Str = "") -> Text {
+  `{"name":"Linden","sessions":[`
+    + sessions
+    + `],"households":[`
+    + households
+    + `],"closures":[`
+    + closures
+    + "]}"
+}
+
+// Households with no wishes, one for each letter.
+pub fn named(letters: Str) -> Text {
+  letters.char_list().map(letter => `{"name":"` + "{letter}" + `"}`).join(",")
+}
+
+pub fn days_from(first: Str, count: Size) -> List<Day> {
+  start = day_at(first).date
+  List.filled_by(count, n => day_at("{start.plus_days(n) else panic("that's in the calendar")}"))
+}

@@ -1,0 +1,62 @@
+import ./almanac { Day }
+import ./samples { building_file, days_from, evenings, four_a_day, named }
+
+fn deal_file(file: Str, days: [Day], opening: List<Tally>? = none) -> Rota {
+  house = building.read(file)
+  tallies = opening else List.filled(house.households.size, Tally {})
+  deal(timetable.sessions_of(house, days), house.households, tallies)
+}
+
+// One letter for each session, from Monday of week 1. The households are A, B, C and so on.
+fn letters(file: Str, day_count: Size, opening: List<Tally>? = none) -> Text {
+  rota = deal_file(file, days_from("2027-01-04", day_count), opening)
+  rota.entries
+    .map(entry => match entry.outcome {
+      :given(holder) => "{Char(u8('A' + holder))}"
+      :free => "."
+      :closed => "#"
+    })
+    .join("")
+}
+
+test "evenings go round" {
+  expect letters(building_file(evenings, named("ABC")), 7) == "ABCABCA"
+}
+
+test "a household that had to pass is first in line when it can take one" {
+  households = `{"name":"A","never":[{"days":["monday","tuesday"]}]},` + named("BC")
+  expect letters(building_file(evenings, households), 7) == "BCABCAB"
+}
+
+test "a session that everybody ruled out is left free" {
+  expect letters(building_file(evenings, `{"name":"A","weeks":"odd"}`), 9) == "AAAAAAA.."
+}
+
+test "nobody gets a closed session" {
+  closure = `{"dates":"2027-01-05","reason":"Leak"}`
+  expect letters(building_file(evenings, named("ABC"), closure), 5) == "A#BCA"
+}
+
+test "evenings from earlier years count" {
+  opening = [3, 0, 1].map(had => Tally { popular: Count { had } })
+  expect letters(building_file(evenings, named("ABC")), 8, opening) == "BCBCBACB"
+}
+
+test "a household that's behind doesn't get one day's every session" {
+  ahead = Tally { ordinary: Count { had: 50 } }
+  opening: List<Tally> = [Tally {}, ahead, ahead, ahead]
+  expect letters(building_file(four_a_day, named("ABCD")), 2, opening) == "ABCDBACD"
+}
+
+test "a household that takes no evenings gets as many sessions in all" {
+  households = `{"name":"A","never":[{"hours":"17:00-24:00"}]},` + named("BCDEFGHIJ")
+  closing = deal_file(building_file(four_a_day, households), almanac.days_of(2027)).closing
+  expect closing[0].popular.had == 0
+  expect closing.all(tally => tally.popular.had + tally.ordinary.had == 146)
+}
+
+test "odd weeks go on through week 53 and week 1" {
+  file = building_file(evenings, `{"name":"A","weeks":"odd"},{"name":"B","weeks":"even"}`)
+  holders = deal_file(file, days_from("2026-12-27", 16)).entries.map(entry => entry.outcome)
+  expect holders == [Outcome.given(1)] + List.filled(14, Outcome.given(0)) + [Outcome.given(1)]
+}
