@@ -9,7 +9,8 @@ pub data Count { had: Size = 0 }
 pub data Tally {
   popular: Count = Count {},
   ordinary: Count = Count {},
-  latest: time.Date? = none,  // The day of its latest session.
+  latest: time.Date? = none,         // The day of its latest session.
+  by_time: Map<Text, Size> = Map(),  // How often it has had each weekly time.
 }
 
 pub type Outcome = given(Size) | free | closed
@@ -76,25 +77,35 @@ data Place {
   popular_sessions: Int,  // This only counts for a popular session.
   has_one_that_day: Bool,
   all_sessions: Int,
-  latest_day: Int,
+  // This is the day of the latest session, plus a day for each time that the household has had
+  // this weekly time. By waiting alone, seven households would each keep one weekday for ever.
+  waiting_since: Int,
 }
 
 Place is Ordered
 
 fn place(tally: Tally, session: Session) -> Place {
+  repeats = tally.by_time.get(weekly_time(session)) else 0
   Place {
     popular_sessions: if session.is_popular { tally.popular.had } else { 0 },
     has_one_that_day: tally.latest == session.day.date,
     all_sessions: tally.popular.had + tally.ordinary.had,
-    latest_day: tally.latest?.day_number() else Int.min_value(),
+    waiting_since: if tally.latest is some(date) {
+      date.day_number() + repeats
+    } else {
+      Int.min_value()
+    },
   }
 }
+
+fn weekly_time(session: Session) -> Text { "{session.day.weekday.name} {session.hours}" }
 
 fn record(edit tallies: [Tally], entry: Entry) {
   :given(holder) = entry.outcome else return
   edit tally = tallies[holder]
   if entry.session.is_popular { tally.popular.had += 1 } else { tally.ordinary.had += 1 }
   tally.latest = entry.session.day.date
+  tally.by_time.get_or_insert(weekly_time(entry.session), 0) += 1
 }
 
 // The rest of this file states the rules, for the claims above.

@@ -60,3 +60,15 @@ test "odd weeks go on through week 53 and week 1" {
   holders = deal_file(file, days_from("2026-12-27", 16)).entries.map(entry => entry.outcome)
   expect holders == [Outcome.given(1)] + List.filled(14, Outcome.given(0)) + [Outcome.given(1)]
 }
+
+// These sizes divide the week's sessions evenly, so a plain queue would repeat every week or two.
+test "nobody is stuck with one weekday or one time of day" {
+  households = named(each("ABCDEFG", "ABCDEFGHIJKL", "ABCDEFGHIJKLMN"))
+  rota = deal_file(building_file(four_a_day, households), days_from("2027-01-01", 365))
+  for who in 0..rota.closing.size {
+    own = rota.entries.filter(entry => entry.outcome == :given(who)).map(entry => entry.session)
+    expect own.filter(session => session.is_popular).group_by(session => session.day.weekday).size
+      == 7
+    expect own.group_by(session => session.hours.start).all((_, same) => same.size > own.size / 6)
+  }
+}
