@@ -3,8 +3,15 @@ import time
 import unicode
 import ./almanac { Day }
 import ./building { Building }
-import ./rota { Entry, Tally }
+import ./rota { Count, Entry, Tally }
 import ./times { Hours }
+
+const legend = """
+  * A popular session.
+  + It makes up for a session that was lost to a closure.
+  A name after "closed" is the household whose turn it was.
+
+  """
 
 // Each month is a table, with a row for each day and a column for each session time.
 pub fn door_chart(house: Building, days: [Day], entries: [Entry]) -> Text {
@@ -12,7 +19,7 @@ pub fn door_chart(house: Building, days: [Day], entries: [Entry]) -> Text {
   columns.dedup()
   by_date = entries.group_by(entry => entry.session.day.date)
 
-  var chart = "* popular session\n"
+  var chart = Text(legend)
   for month in days.chunks_by(day => day.date.month) {
     var rows: List<List<Text>> = [["Week", "Day"] + columns.map(hours => "{hours}")]
     for day in month {
@@ -47,18 +54,37 @@ fn day_row(house: Building, day: Day, columns: [Hours], entries: [Entry]) -> Lis
 fn cell(house: Building, entry: Entry) -> Text {
   star = if entry.session.is_popular { " *" } else { "" }
   match entry.outcome {
-    :given(holder) => "{house.households[holder].name}{star}"
-    :free => "(free){star}"
-    :closed => "(closed)"
+    :given(who) => "{house.households[who].name}{star}"
+    :made_up(who) => "{house.households[who].name}{star} +"
+    :lost(who) => "(closed: {house.households[who].name})"
+    :unclaimed => if entry.session.closed_for is none { "(free){star}" } else { "(closed)" }
   }
 }
 
-pub fn tally_table(house: Building, opening: [Tally], closing: [Tally]) -> Text {
-  var rows: List<List<Text>> = [["Household", "Before", "This year", "Total"]]
+pub fn tally_tables(house: Building, opening: [Tally], closing: [Tally]) -> Text {
+  popular =
+    tally_table(house, opening.map(tally => tally.popular), closing.map(tally => tally.popular))
+  ordinary =
+    tally_table(house, opening.map(tally => tally.ordinary), closing.map(tally => tally.ordinary))
+  "Popular sessions\n{popular}\nOrdinary sessions\n{ordinary}"
+}
+
+fn tally_table(house: Building, opening: [Count], closing: [Count]) -> Text {
+  var rows: List<List<Text>> = [
+    ["Household", "Before", "This year", "Total", "Lost", "Made up", "Still owed"],
+  ]
   for at, household in house.households {
-    (before, after) = (opening[at].popular, closing[at].popular)
-    rows.push([household.name, "{before.had}", "{after.had - before.had}", "{after.had}"])
+    (before, after) = (opening[at], closing[at])
+    numbers = [
+      before.had,
+      after.had - before.had,
+      after.had,
+      after.lost - before.lost,
+      after.made_up - before.made_up,
+      after.owed(),
+    ]
+    rows.push(["{household.name}"] + numbers.map(number => "{number}"))
   }
 
-  "Popular sessions\n" + unicode.format_table(rows, [:left, :right, :right, :right])
+  unicode.format_table(rows, [:left, :right, :right, :right, :right, :right, :right])
 }

@@ -33,7 +33,7 @@ fn run(options: Options) {
   report = [
     "Laundry rota for {house.name}, {options.year}\n",
     chart.door_chart(house, days, dealt.entries),
-    chart.tally_table(house, opening, dealt.closing),
+    chart.tally_tables(house, opening, dealt.closing),
   ]
   io.with_stdout(add => add(report.join("\n"))) catch e {
     fail Failure { message: "the chart is incomplete: {e}" }

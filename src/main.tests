@@ -22,10 +22,10 @@ test "the command prints twelve months and then the tallies" with scenarios {
     expect result.stdout.count(" 2027\nWeek") == 12
     expect result.stdout.contains("""
       Popular sessions
-      Household  Before  This year  Total
-      A               0        122    122
-      B               0        122    122
-      C               0        121    121
+      Household  Before  This year  Total  Lost  Made up  Still owed
+      A               0        122    122     0        0           0
+      B               0        122    122     0        0           0
+      C               0        121    121     0        0           0
       """)
   })
 }

@@ -4,7 +4,11 @@ import ./building { Household }
 import ./times
 import ./timetable { Session }
 
-pub data Count { had: Size = 0 }
+// A household's sessions of one kind. Those that were made up are among the ones that it has had.
+pub data Count { had: Size = 0, lost: Size = 0, made_up: Size = 0 }
+  where made_up <= lost, "can't have more made up than lost"
+
+pub fn Count.owed(self) -> Size { @lost - @made_up }
 
 pub data Tally {
   popular: Count = Count {},
@@ -13,7 +17,16 @@ pub data Tally {
   by_time: Map<Text, Size> = Map(),  // How often it has had each weekly time.
 }
 
-pub type Outcome = given(Size) | free | closed
+fn Tally.count_for(self, session: Session) -> edit Count {
+  if session.is_popular { @popular } else { @ordinary }
+}
+
+pub type Outcome =
+  | given(Size)
+  | made_up(Size)  // It's given in place of one that the household lost.
+  | lost(Size)     // The room is closed, and it was this household's turn.
+  | unclaimed      // Every household has ruled it out.
+
 pub data Entry { session: Session, outcome: Outcome }
 
 // There's one entry for each session, and one closing tally for each household.
@@ -44,17 +57,22 @@ pub fn deal(sessions: [Session], households: [Household], opening: [Tally]) -> R
 fn decide(session: Session, households: [Household], tallies: [Tally]) -> Outcome {
   require tallies.size == households.size
   claim respects_wishes(Entry { session, outcome: result }, households)
+  claim if result.holder() is some(holder) {
+    (result is :made_up(_)) == (tallies[holder].count_for(session).owed() > 0)
+  }
+
   claim if session.is_popular and result.holder() is some(holder) {
     every other in 0..households.size {
       if can_take(households[other], session) {
-        tallies[holder].popular.had <= tallies[other].popular.had
+        (own, theirs) = (tallies[holder].popular, tallies[other].popular)
+        own.had < theirs.had or (own.had == theirs.had and own.owed() >= theirs.owed())
       }
     }
   }
 
-  if session.closed_for is not none { return :closed }
-  first = first_in_line(session, households, tallies) else return :free
-  :given(first)
+  first = first_in_line(session, households, tallies) else return :unclaimed
+  if session.closed_for is not none { return :lost(first) }
+  if tallies[first].count_for(session).owed() > 0 { :made_up(first) } else { :given(first) }
 }
 
 // A tie goes to the household that's listed first.
@@ -74,22 +92,41 @@ fn first_in_line(session: Session, households: [Household], tallies: [Tally]) ->
 
 // A place in the line for one session. The fields are compared in order, and the lowest goes first.
 data Place {
-  popular_sessions: Int,  // This only counts for a popular session.
+  popular: Standing,  // This only counts for a popular session.
   has_one_that_day: Bool,
-  all_sessions: Int,
+  overall: Standing,
   // This is the day of the latest session, plus a day for each time that the household has had
   // this weekly time. By waiting alone, seven households would each keep one weekday for ever.
   waiting_since: Int,
 }
 
+// Having had fewer comes first, and then being owed more.
+data Standing { had: Int, minus_owed: Int }
+
 Place is Ordered
+Standing is Ordered
+
+// While the room is closed, the turns go round as if every lost session had been had. Otherwise the
+// same household would lose them all.
+fn standing(had: Int, owed: Int, session: Session) -> Standing {
+  if session.closed_for is none {
+    Standing { had, minus_owed: -owed }
+  } else {
+    Standing { had: had + owed, minus_owed: 0 }
+  }
+}
 
 fn place(tally: Tally, session: Session) -> Place {
+  (popular, ordinary) = (tally.popular, tally.ordinary)
   repeats = tally.by_time.get(weekly_time(session)) else 0
   Place {
-    popular_sessions: if session.is_popular { tally.popular.had } else { 0 },
+    popular: if session.is_popular {
+      standing(popular.had, popular.owed(), session)
+    } else {
+      standing(0, 0, session)
+    },
     has_one_that_day: tally.latest == session.day.date,
-    all_sessions: tally.popular.had + tally.ordinary.had,
+    overall: standing(popular.had + ordinary.had, popular.owed() + ordinary.owed(), session),
     waiting_since: if tally.latest is some(date) {
       date.day_number() + repeats
     } else {
@@ -101,69 +138,105 @@ fn place(tally: Tally, session: Session) -> Place {
 fn weekly_time(session: Session) -> Text { "{session.day.weekday.name} {session.hours}" }
 
 fn record(edit tallies: [Tally], entry: Entry) {
-  :given(holder) = entry.outcome else return
-  edit tally = tallies[holder]
-  if entry.session.is_popular { tally.popular.had += 1 } else { tally.ordinary.had += 1 }
-  tally.latest = entry.session.day.date
-  tally.by_time.get_or_insert(weekly_time(entry.session), 0) += 1
-}
-
-// The rest of this file states the rules, for the claims above.
-spec fn Outcome.holder(self) -> Size? {
-  match self {
-    :given(holder) => holder
-    :free | :closed => none
+  match entry.outcome {
+    :given(who) => tallies[who].add_session(entry.session)
+    :made_up(who) => {
+      tallies[who].add_session(entry.session)
+      tallies[who].count_for(entry.session).made_up += 1
+    }
+    :lost(who) => tallies[who].count_for(entry.session).lost += 1
+    :unclaimed => {}
   }
 }
 
+fn Tally.add_session(edit self, session: Session) {
+  @count_for(session).had += 1
+  @latest = session.day.date
+  @by_time.get_or_insert(weekly_time(session), 0) += 1
+}
+
+// Returns the household that may use the room.
+pub fn Outcome.holder(self) -> Size? {
+  match self {
+    :given(who) | :made_up(who) => who
+    :lost(_) | :unclaimed => none
+  }
+}
+
+// The rest of this file states the rules, for the claims above.
 spec fn can_take(household: Household, session: Session) -> Bool {
   (household.weeks is none or household.weeks == times.Weeks.of(session.day))
     and every when in household.never { not when.touches(session.day, session.hours) }
 }
 
-// A session is only given when the room is open, and to a household that can take it. It's only
-// left free if there's no such household.
+// A session is only given when the room is open, and only given to or lost by a household that can
+// take it. It's only unclaimed if there's no such household.
 spec fn respects_wishes(entry: Entry, households: [Household]) -> Bool {
   is_open = entry.session.closed_for is none
   match entry.outcome {
-    :given(holder) =>
-      is_open and holder < households.size and can_take(households[holder], entry.session)
-    :free => is_open and every household in households { not can_take(household, entry.session) }
-    :closed => not is_open
+    :given(who) | :made_up(who) =>
+      is_open and who < households.size and can_take(households[who], entry.session)
+    :lost(who) => not is_open and who < households.size and can_take(households[who], entry.session)
+    :unclaimed => every household in households { not can_take(household, entry.session) }
   }
 }
 
-spec fn had(entries: [Entry], who: Int, is_popular: Bool) -> Int {
-  entries.count(entry => entry.outcome.holder() == who and entry.session.is_popular == is_popular)
+spec data Recount { had: Int, lost: Int, made_up: Int }
+
+// Counts from the opening tally and the entries, and knows nothing of the running tallies.
+spec fn recount(opening: Tally, entries: [Entry], who: Int, is_popular: Bool) -> Recount {
+  start = if is_popular { opening.popular } else { opening.ordinary }
+  Recount {
+    had: start.had + entries.count(
+      entry => entry.session.is_popular == is_popular and entry.outcome.holder() == who
+    ),
+    lost: start.lost + entries.count(
+      entry => entry.session.is_popular == is_popular
+        and entry.outcome is :lost(loser)
+        and loser == who
+    ),
+    made_up: start.made_up + entries.count(
+      entry => entry.session.is_popular == is_popular
+        and entry.outcome is :made_up(holder)
+        and holder == who
+    ),
+  }
 }
 
-// Whoever gets a popular session has had no more of them than anyone else who can take it. That's
-// counted from the opening tallies and the earlier entries, and not from the running tallies.
+spec fn Recount.owed(self) -> Int { @lost - @made_up }
+
 spec fn is_fair(entries: [Entry], households: [Household], opening: [Tally]) -> Bool {
   every at in 0..entries.size {
     is_fair_after(entries[..at], entries[at], households, opening)
   }
 }
 
+// A session makes up for a lost one exactly when its holder is owed one of that kind. The holder of
+// a popular session has had the fewest of all who can take it, and is owed the most among those.
 spec fn is_fair_after(
   earlier: [Entry],
   entry: Entry,
   households: [Household],
   opening: [Tally],
 ) -> Bool {
-  if not entry.session.is_popular { return true }
   holder = entry.outcome.holder() else return true
-  holder < opening.size and opening.size == households.size and every other in 0..households.size {
-    if can_take(households[other], entry.session) {
-      opening[holder].popular.had + had(earlier, holder, true)
-        <= opening[other].popular.had + had(earlier, other, true)
+  if holder >= opening.size or opening.size != households.size { return false }
+  own = recount(opening[holder], earlier, holder, entry.session.is_popular)
+  (entry.outcome is :made_up(_)) == (own.owed() > 0) and every other in 0..households.size {
+    if entry.session.is_popular and can_take(households[other], entry.session) {
+      theirs = recount(opening[other], earlier, other, true)
+      own.had < theirs.had or (own.had == theirs.had and own.owed() >= theirs.owed())
     }
   }
 }
 
+spec fn agrees(count: Count, recounted: Recount) -> Bool {
+  count.had == recounted.had and count.lost == recounted.lost and count.made_up == recounted.made_up
+}
+
 spec fn adds_up(opening: [Tally], entries: [Entry], closing: [Tally]) -> Bool {
   closing.size == opening.size and every who in 0..opening.size {
-    closing[who].popular.had == opening[who].popular.had + had(entries, who, true)
-      and closing[who].ordinary.had == opening[who].ordinary.had + had(entries, who, false)
+    agrees(closing[who].popular, recount(opening[who], entries, who, true))
+      and agrees(closing[who].ordinary, recount(opening[who], entries, who, false))
   }
 }

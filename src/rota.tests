@@ -7,14 +7,16 @@ fn deal_file(file: Str, days: [Day], opening: List<Tally>? = none) -> Rota {
   deal(timetable.sessions_of(house, days), house.households, tallies)
 }
 
-// One letter for each session, from Monday of week 1. The households are A, B, C and so on.
+// One letter for each session, from Monday of week 1. The households are A, B, C and so on. A
+// small letter is a session that was lost, and a + follows one that makes up for it.
 fn letters(file: Str, day_count: Size, opening: List<Tally>? = none) -> Text {
   rota = deal_file(file, days_from("2027-01-04", day_count), opening)
   rota.entries
     .map(entry => match entry.outcome {
-      :given(holder) => "{Char(u8('A' + holder))}"
-      :free => "."
-      :closed => "#"
+      :given(who) => "{Char(u8('A' + who))}"
+      :made_up(who) => "{Char(u8('A' + who))}+"
+      :lost(who) => "{Char(u8('a' + who))}"
+      :unclaimed => "."
     })
     .join("")
 }
@@ -32,9 +34,31 @@ test "a session that everybody ruled out is left free" {
   expect letters(building_file(evenings, `{"name":"A","weeks":"odd"}`), 9) == "AAAAAAA.."
 }
 
-test "nobody gets a closed session" {
+test "the household that loses a session gets the next one" {
   closure = `{"dates":"2027-01-05","reason":"Leak"}`
-  expect letters(building_file(evenings, named("ABC"), closure), 5) == "A#BCA"
+  expect letters(building_file(evenings, named("ABC"), closure), 5) == "AbB+CA"
+  expect letters(building_file(`{"hours":"07:00-10:00"}`, named("ABC"), closure), 5) == "AbB+CA"
+}
+
+// By Thursday each has had one turn, and B and C have waited longer than A for a real session.
+test "a long closure is shared, and all of it is made up" {
+  closure = `{"dates":"2027-01-05..2027-01-08","reason":"Leak"}`
+  expect letters(building_file(evenings, named("ABC"), closure), 10) == "AbcbcB+C+B+C+A"
+}
+
+test "a session that's made up still follows the household's wishes" {
+  households = `{"name":"A","never":[{"days":["tuesday"]}]},` + named("BC")
+  closure = `{"dates":"2027-01-04","reason":"Leak"}`
+  expect letters(building_file(evenings, households, closure), 4) == "aBA+C"
+}
+
+test "being owed wins a tie, but doesn't pass a household that has had fewer" {
+  opening: List<Tally> = [
+    Tally { popular: Count { had: 1 } },
+    Tally { popular: Count { had: 1, lost: 1 } },
+    Tally { popular: Count { had: 0 } },
+  ]
+  expect letters(building_file(evenings, named("ABC")), 3, opening) == "CB+A"
 }
 
 test "evenings from earlier years count" {
