@@ -1,4 +1,4 @@
-// laundry-rota BUILDING YEAR
+// laundry-rota BUILDING YEAR [--carry FILE] [--save FILE]
 //
 // Deals a year of laundry sessions, and prints the door chart and each household's tally.
 import cli
@@ -6,13 +6,16 @@ import io
 import ./almanac
 import ./building { Building }
 import ./chart
+import ./ledger { Ledger }
 import ./rota { Tally }
 import ./timetable
 
 // Deals a year of laundry sessions, and prints the door chart and each household's tally.
 data Options {
   building: cli.File,  // a JSON file of session times, closures and households
-  year: almanac.Year,
+  year: almanac.Year,  // the calendar year to deal, from 1 to 9999
+  carry: cli.File?,    // start from the tallies that were saved for the year before
+  save: cli.File?,     // save the tallies at the end of this year
 }
 
 Options is cli.Cli { building as "BUILDING", year as "YEAR" }
@@ -24,11 +27,45 @@ fn read_building(file: cli.File) -> Building {
   building.read(source) catch e { fail Failure { message: "{file}: {e}" } }
 }
 
+fn read_carried(file: cli.File, year: almanac.Year) -> Map<Text, Tally> {
+  source = io.read(file.path()) catch e { fail Failure { message: "{e}" } }
+  last_year = ledger.read(source, year - 1) catch e { fail Failure { message: "{file}: {e}" } }
+  last_year.tallies
+}
+
+// A year may be dealt again, but a slip on the command line mustn't destroy another year's tallies
+// or the building file.
+fn save(path: Path, tallies: Ledger) {
+  io.update(path, existing => {
+    if existing is some(bytes) and not bytes.is_empty() {
+      _ = ledger.read(bytes, tallies.year) catch _ {
+        fail Failure { message: "won't replace {path}, which isn't the tallies of {tallies.year}" }
+      }
+    }
+
+    tallies.to_text().into_bytes()
+  }) catch io.Error(e) {
+    fail Failure { message: "the tallies weren't saved: {e}" }
+  }
+}
+
 fn run(options: Options) {
   house = read_building(options.building)
   days = almanac.days_of(options.year) catch e { fail Failure { message: "{e}" } }
-  opening = List.filled(house.households.size, Tally {})
+  carried = if options.carry is some(file) {
+    read_carried(file, options.year)
+  } else {
+    Map<Text, Tally>()
+  }
+
+  opening = ledger.opening(carried, house.households)
   dealt = rota.deal(timetable.sessions_of(house, days), house.households, opening)
+
+  // This comes first, so that no chart goes on the door without its tallies.
+  if options.save is some(file) {
+    tallies = ledger.updated(carried, house.households, dealt.closing)
+    save(file.path(), Ledger { year: options.year, tallies })
+  }
 
   report = [
     "Laundry rota for {house.name}, {options.year}\n",

@@ -1,4 +1,6 @@
-import server/scenarios { CommandResult, run_command, write_file }
+import server/scenarios {
+  CommandResult, check_all_or_nothing, check_concurrent, read_file, run_command, write_file,
+}
 import ./samples { building_file, evenings, named }
 
 fn with_tool(scene: fn()) {
@@ -47,4 +49,51 @@ test "a year that Python doesn't have is refused" with scenarios {
     expect run_command("in 0").exit_code == 2 and run_command("in 10000").exit_code == 2
     expect run_command("in 1").exit_code == 0 and run_command("in 9999").exit_code == 0
   })
+}
+
+test "the household that came up short is first in the next year" with scenarios {
+  with_tool(() => {
+    expect run_command("in 2027 --save a").exit_code == 0
+    next = run_command("in 2028 --carry a --save b")
+    expect next.stdout.contains("  52  Sat  1  C *\n")
+    expect next.stdout.contains("C             121        122    243 ")
+    expect run_command("in 2029 --carry b").stdout.contains("A             244        122    366 ")
+  })
+}
+
+test "tallies that are missing or of the wrong year are refused" with scenarios {
+  with_tool(() => {
+    expect run_command("in 2028 --carry a") == refusal(`"a": no such file or folder`)
+    _ = run_command("in 2027 --save a")
+    expect run_command("in 2027 --carry a")
+      == refusal("a: these are the tallies of 2027, and not of 2026")
+    expect run_command("in 2029 --carry a")
+      == refusal("a: these are the tallies of 2027, and not of 2028")
+  })
+}
+
+test "saving only replaces the same year's tallies" with scenarios {
+  with_tool(() => {
+    first = run_command("in 2027 --save a")
+    before = (read_file("in"), read_file("a"))
+    expect run_command("in 2028 --carry a --save a")
+      == refusal("won't replace a, which isn't the tallies of 2028")
+    expect run_command("in 2028 --save in")
+      == refusal("won't replace in, which isn't the tallies of 2028")
+    expect run_command("in 2027 --save a") == first
+    expect (read_file("in"), read_file("a")) == before
+  })
+}
+
+test "whatever fails, the saved tallies are the old ones or the new ones" with scenarios {
+  with_tool(() => {
+    write_file("a", `{"year":2027,"tallies":{}}`)
+    check_all_or_nothing("in 2027 --save a")
+  })
+}
+
+test "two commands at once act as if one ran after the other" with scenarios {
+  with_tool(
+    () => check_concurrent("in 2027 --save a", each("in 2028 --save a", "in 2028 --carry a"))
+  )
 }

@@ -1,4 +1,5 @@
 // Deals the sessions. A household is known here by its position in the building's list.
+import json { Json }
 import time
 import ./building { Household }
 import ./times
@@ -16,6 +17,8 @@ pub data Tally {
   latest: time.Date? = none,         // The day of its latest session.
   by_time: Map<Text, Size> = Map(),  // How often it has had each weekly time.
 }
+
+pub Tally is Json
 
 fn Tally.count_for(self, session: Session) -> edit Count {
   if session.is_popular { @popular } else { @ordinary }

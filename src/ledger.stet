@@ -1,0 +1,83 @@
+// The tallies that one year hands to the next.
+import json { Json }
+import ./almanac { Year }
+import ./building { Household }
+import ./rota { Tally }
+
+// The tallies at the end of a year, by household. Those of households that have left are kept.
+pub data Ledger { year: Year, tallies: Map<Text, Tally> }
+
+pub Ledger is Json { is_saved = true }
+
+pub type Mistake = wrong_year(found: Int, needed: Int) | impossible_count(Text)
+
+Mistake is Shown {
+  fn text(self) -> LogLine {
+    match self {
+      :wrong_year(found, needed) => "these are the tallies of {found}, and not of {needed}"
+      :impossible_count(name) => "{name} has more sessions than there has been time for"
+    }
+  }
+}
+
+pub fn Ledger.to_text(self) -> Text {
+  claim json.decode_strict<Ledger>(result) == self
+
+  json.encode(self)
+}
+
+// Reads the tallies at the end of `year`. Those of any other would skip a year or count one twice.
+pub fn read(source: [u8], year: Int) -> Ledger {
+  claim if succeeds {
+    result == json.decode_strict<Ledger>(source) and result.year == year
+  }
+
+  ledger = json.decode_strict<Ledger>(source)
+  if ledger.year != year { fail Mistake.wrong_year(ledger.year, year) }
+
+  // A session takes a minute at least. Refusing more keeps the sums far from overflowing.
+  most = ledger.year * 366 * 24 * 60
+  for name, tally in ledger.tallies {
+    counts = [tally.popular.had, tally.popular.lost, tally.ordinary.had, tally.ordinary.lost]
+    if counts.any(count => count > most) or tally.by_time.any((_, count) => count > most) {
+      fail Mistake.impossible_count(name)
+    }
+  }
+
+  ledger
+}
+
+// Returns the tally that each household starts the year with.
+pub fn opening(carried: Map<Text, Tally>, households: [Household]) -> List<Tally> {
+  claim result.size == households.size
+  claim every who, household in households {
+    identical(result[who], carried.get(household.name) else Tally {})
+  }
+
+  households.map(household => carried.get(household.name) else Tally {})
+}
+
+// Returns the carried tallies, with those of the year's households brought up to date.
+pub fn updated(
+  carried: Map<Text, Tally>,
+  households: [Household],
+  closing: [Tally],
+) -> Map<Text, Tally> {
+  require closing.size == households.size
+  proved require building.have_different_names(households)
+  claim every who, household in households { identical(result.get(household.name), closing[who]) }
+  claim every name: Text {
+    households.any(household => household.name == name)
+      or identical(result.get(name), carried.get(name))
+  }
+
+  var tallies = copy carried
+  for who, household in households { tallies[household.name] = closing[who] }
+  tallies
+}
+
+// Whatever was carried, next year opens with exactly what this year closed with.
+pub proof fn carries_exactly(carried: Map<Text, Tally>, households: [Household], closing: [Tally]) {
+  require closing.size == households.size, building.have_different_names(households)
+  claim opening(updated(carried, households, closing), households) == closing
+}
