@@ -20,7 +20,13 @@ pub data Slot {
 }
 
 pub data Closure { when: format.Flat<When>, reason: Label }
-pub data Household { name: Label, weeks: Weeks? = none, never: List<When> = [] }
+
+pub data Household {
+  name: Label,
+  weeks: Weeks? = none,
+  never: List<When> = [],
+  starts_like: Label? = none,  // Until it has a tally of its own, it copies this household's.
+}
 
 data File {
   name: Label,

@@ -9,13 +9,19 @@ pub data Ledger { year: Year, tallies: Map<Text, Tally> }
 
 pub Ledger is Json { is_saved = true }
 
-pub type Mistake = wrong_year(found: Int, needed: Int) | impossible_count(Text)
+pub type Mistake =
+  | wrong_year(found: Int, needed: Int)
+  | impossible_count(Text)
+  | nobody_to_start_like(newcomer: Text, other: Text)
 
 Mistake is Shown {
   fn text(self) -> LogLine {
     match self {
       :wrong_year(found, needed) => "these are the tallies of {found}, and not of {needed}"
-      :impossible_count(name) => "{name} has more sessions than there has been time for"
+      :impossible_count(name) =>
+        "the tally of {name} has more sessions than there has been time for"
+      :nobody_to_start_like(newcomer, other) =>
+        "there's no tally of {other} for {newcomer} to start like"
     }
   }
 }
@@ -49,12 +55,26 @@ pub fn read(source: [u8], year: Int) -> Ledger {
 
 // Returns the tally that each household starts the year with.
 pub fn opening(carried: Map<Text, Tally>, households: [Household]) -> List<Tally> {
-  claim result.size == households.size
-  claim every who, household in households {
-    identical(result[who], carried.get(household.name) else Tally {})
+  claim if households.all(household => carried.has(household.name)) { succeeds }
+  claim if succeeds {
+    result.size == households.size and every who, household in households {
+      if carried.get(household.name) is some(own) { identical(result[who], own) }
+    }
   }
 
-  households.map(household => carried.get(household.name) else Tally {})
+  var tallies = List<Tally>()
+  for household in households { tallies.push(opening_tally(carried, household)) }
+  tallies
+}
+
+fn opening_tally(carried: Map<Text, Tally>, household: Household) -> Tally {
+  if carried.get(household.name) is some(own) { return own }
+  other = household.starts_like else return Tally {}
+  carried.get(other) else fail Mistake.nobody_to_start_like(household.name, other)
+}
+
+pub fn starts_from_zero(carried: Map<Text, Tally>, household: Household) -> Bool {
+  not carried.has(household.name) and household.starts_like is none
 }
 
 // Returns the carried tallies, with those of the year's households brought up to date.

@@ -1,4 +1,6 @@
 import ./rota { Count }
+import ./samples { building_file, days_from, four_a_day }
+import ./timetable
 
 fn with_evenings(had: Size) -> Tally { Tally { popular: Count { had } } }
 
@@ -32,4 +34,54 @@ test "a count that would overflow is refused" {
     `{"by_time":{"monday 17:00-21:00":72057594037927936}}`,
   )
   expect read_tally(tally) fails Mistake.impossible_count(_)
+}
+
+test "a newcomer can start like another household, until it has a tally of its own" {
+  households = [Household { name: "New", starts_like: "Ek" }]
+  var carried: Map<Text, Tally> = Map.of_pairs([("Berg", with_evenings(5))])
+  expect opening(carried, households) fails Mistake.nobody_to_start_like("New", "Ek")
+  carried["Ek"] = with_evenings(7)
+  expect opening(carried, households) == [with_evenings(7)]
+  carried["New"] = with_evenings(30)
+  expect opening(carried, households) == [with_evenings(30)]
+}
+
+fn deal_days(house: building.Building, days: [almanac.Day], tallies: [Tally]) -> rota.Rota {
+  rota.deal(timetable.sessions_of(house, days), house.households, tallies)
+}
+
+type Wish = odd_weeks | even_weeks | no_sundays | no_evenings | away_at_new_year
+type Wishes = List<List<Wish>> where 1 <= it.size <= 6
+type DayOfDecember = Int where 20 <= it <= 31
+
+table ruled_out(wish: Wish) -> Str {
+  :odd_weeks        => `{"weeks":"even"}`
+  :even_weeks       => `{"weeks":"odd"}`
+  :no_sundays       => `{"days":["sunday"]}`
+  :no_evenings      => `{"hours":"18:00-24:00"}`
+  :away_at_new_year => `{"dates":"2026-12-28..2027-01-02"}`
+}
+
+// This covers all that's carried, including what's still owed and what only breaks ties.
+test "saving and carrying at New Year deals the same as going straight on" (
+  wishes: Wishes,
+  closed_from: DayOfDecember,
+) {
+  var households = List<Text>()
+  for who, own in wishes {
+    ruled = own.map(wish => ruled_out(wish)).join(",")
+    households.push(`{"name":"` + "{who}" + `","never":[` + ruled + "]}")
+  }
+
+  closure = `{"reason":"Leak","dates":"2026-12-` + "{closed_from}" + `..2026-12-31"}`
+  house = building.read(building_file(four_a_day, households.join(","), closure))
+  (december, january) = (days_from("2026-12-11", 21), days_from("2027-01-01", 21))
+  zeros = opening(Map(), house.households)
+
+  first = deal_days(house, december, zeros)
+  saved = Ledger { year: 2026, tallies: updated(Map(), house.households, first.closing) }.to_text()
+  second = deal_days(house, january, opening(read(saved, 2026).tallies, house.households))
+
+  straight = deal_days(house, december + january, zeros)
+  expect first.entries + second.entries == straight.entries and second.closing == straight.closing
 }

@@ -27,10 +27,30 @@ fn read_building(file: cli.File) -> Building {
   building.read(source) catch e { fail Failure { message: "{file}: {e}" } }
 }
 
-fn read_carried(file: cli.File, year: almanac.Year) -> Map<Text, Tally> {
+// The tallies that were carried, by name, and the one that each household starts with.
+data Start { carried: Map<Text, Tally>, opening: List<Tally> }
+
+fn read_start(carry: cli.File?, house: Building, year: almanac.Year) -> Start {
+  file = carry
+    else return Start { carried: Map(), opening: List.filled(house.households.size, Tally {}) }
   source = io.read(file.path()) catch e { fail Failure { message: "{e}" } }
-  last_year = ledger.read(source, year - 1) catch e { fail Failure { message: "{file}: {e}" } }
-  last_year.tallies
+  start = {
+    carried = ledger.read(source, year - 1).tallies
+    Start { carried, opening: ledger.opening(carried, house.households) }
+  } catch e {
+    fail Failure { message: "{file}: {e}" }
+  }
+
+  for household in house.households {
+    if ledger.starts_from_zero(start.carried, household) { warn_of_newcomer(household.name) }
+  }
+
+  start
+}
+
+fn warn_of_newcomer(name: Str) {
+  Log.line("laundry-rota: {name} has no tally, so it comes first until it has caught up")
+  Log.line("laundry-rota: to start it level with another household, set its starts_like")
 }
 
 // A year may be dealt again, but a slip on the command line mustn't destroy another year's tallies
@@ -52,13 +72,7 @@ fn save(path: Path, tallies: Ledger) {
 fn run(options: Options) {
   house = read_building(options.building)
   days = almanac.days_of(options.year) catch e { fail Failure { message: "{e}" } }
-  carried = if options.carry is some(file) {
-    read_carried(file, options.year)
-  } else {
-    Map<Text, Tally>()
-  }
-
-  opening = ledger.opening(carried, house.households)
+  Start { carried, opening } = read_start(options.carry, house, options.year)
   dealt = rota.deal(timetable.sessions_of(house, days), house.households, opening)
 
   // This comes first, so that no chart goes on the door without its tallies.

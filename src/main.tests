@@ -97,3 +97,21 @@ test "two commands at once act as if one ran after the other" with scenarios {
     () => check_concurrent("in 2027 --save a", each("in 2028 --save a", "in 2028 --carry a"))
   )
 }
+
+test "a newcomer starts from zero with a warning, unless it starts like a neighbor" with scenarios {
+  with_tool(() => {
+    _ = run_command("in 2027 --save a")
+    write_file("in", building_file(evenings, named("ABD")))
+    from_zero = run_command("in 2028 --carry a")
+    expect from_zero.exit_code == 0 and from_zero.stderr.starts_with("laundry-rota: D has no tally")
+    expect from_zero.stdout.contains("D               0        203    203 ")
+
+    write_file("in", building_file(evenings, named("AB") + `,{"name":"D","starts_like":"C"}`))
+    level = run_command("in 2028 --carry a")
+    expect level.stderr == "" and level.stdout.contains("D             121        122    243 ")
+
+    write_file("in", building_file(evenings, `{"name":"D","starts_like":"E"}`))
+    expect run_command("in 2028 --carry a")
+      == refusal("a: there's no tally of E for D to start like")
+  })
+}

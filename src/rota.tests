@@ -96,3 +96,11 @@ test "nobody is stuck with one weekday or one time of day" {
     expect own.group_by(session => session.hours.start).all((_, same) => same.size > own.size / 6)
   }
 }
+
+test "a closure that's added later leaves the days before it as they were" {
+  days = days_from("2027-01-01", 60)
+  planned = deal_file(building_file(four_a_day, named("ABCDE")), days)
+  closure = `{"dates":"2027-02-01..2027-02-03","reason":"Leak"}`
+  changed = deal_file(building_file(four_a_day, named("ABCDE"), closure), days)
+  expect changed.entries[..31 * 4] == planned.entries[..31 * 4]
+}

@@ -1,0 +1,137 @@
+#!/usr/bin/env python3
+"""Reads the printed charts as a suspicious resident would, and checks them against the rules.
+
+It shares no code with the program, $PROGRAM, and counts for itself from one year to the next.
+"""
+import calendar
+import collections
+import datetime
+import json
+import os
+import random
+import re
+import subprocess
+
+WEEKDAYS = [name.lower() for name in calendar.day_name]
+CELL = re.compile(r"\(closed(?:: (?P<loser>\w+))?\)|(?:\(free\)|(?P<holder>\w+))(?P<star> \*)?(?P<plus> \+)?")
+
+
+def parity(date):
+    return "odd" if date.isocalendar().week % 2 else "even"
+
+
+def touches(when, date, hours):
+    dates = when.get("dates", str(date)).split("..")
+    start, end = when.get("hours", hours).split("-")
+    return (
+        dates[0] <= str(date) <= dates[-1]
+        and when.get("weeks", parity(date)) == parity(date)
+        and WEEKDAYS[date.weekday()] in when.get("days", WEEKDAYS)
+        and max(start, hours[:5]) < min(end, hours[6:])
+    )
+
+
+def can_take(household, date, hours):
+    ruled_out = any(touches(when, date, hours) for when in household.get("never", []))
+    return household.get("weeks", parity(date)) == parity(date) and not ruled_out
+
+
+def read_chart(report, year):
+    """Yields each date with its cells, by their hours, in the order that they're printed."""
+    for month, block in enumerate(report.split("\n\n")[2:14], 1):
+        title, header, *rows = block.splitlines()
+        assert title == f"{calendar.month_name[month]} {year}"
+        assert len(rows) == calendar.monthrange(year, month)[1]
+        for day, row in enumerate(rows, 1):
+            date = datetime.date(year, month, day)
+            week = date.isocalendar().week if day == 1 or date.weekday() == 0 else ""
+            assert row.startswith(f"{week:>4}  {date:%a} {day:>2}"), row
+            yield date, {hours[0]: row[hours.start():].split("  ")[0] for hours in re.finditer(r"\S+-\S+", header)}
+
+
+def audit_session(building, date, session, text, counts):
+    hours, is_popular = session["hours"], session["popular"]
+    eligible = [each["name"] for each in building["households"] if can_take(each, date, hours)]
+    is_closed = any(touches(closure, date, hours) for closure in building["closures"])
+    cell = CELL.fullmatch(text)
+    name = cell["holder"] or cell["loser"]
+    assert text.startswith("(closed") == is_closed, (date, text)
+    assert bool(cell["star"]) == (is_popular and not is_closed), (date, text)
+    assert (name in eligible) if eligible else (name is None), (date, text)
+
+    count = counts[name, is_popular]
+    if cell["loser"]:
+        count["lost"] += 1
+    if cell["holder"]:
+        if is_popular:
+            assert count["had"] == min(counts[other, True]["had"] for other in eligible), (date, text)
+        assert bool(cell["plus"]) == (count["lost"] > count["made up"]), (date, text)
+        count["had"] += 1
+        count["made up"] += bool(cell["plus"])
+
+
+def audit_tallies(report, building, before, after):
+    for is_popular, block in zip([True, False], report.split("\n\n")[14:], strict=True):
+        for household, row in zip(building["households"], block.splitlines()[2:], strict=True):
+            old, new = before[household["name"], is_popular], after[household["name"], is_popular]
+            year = new - old
+            numbers = [old["had"], year["had"], new["had"], year["lost"], year["made up"], new["lost"] - new["made up"]]
+            assert row.split() == [household["name"], *map(str, numbers)], row
+
+
+def audit(building, years):
+    counts, carry = collections.defaultdict(collections.Counter), []
+    for year in years:
+        random.shuffle(building["households"])  # A tally has to follow the name.
+        with open("building.json", "w") as file:
+            json.dump(building, file)
+        command = [os.environ["PROGRAM"], "building.json", str(year), *carry, "--save", f"{year}.json"]
+        report = subprocess.run(command, check=True, stdout=subprocess.PIPE, encoding="utf-8").stdout
+        carry = ["--carry", f"{year}.json"]
+
+        before = collections.defaultdict(collections.Counter, {key: count.copy() for key, count in counts.items()})
+        for date, cells in read_chart(report, year):
+            for session in building["sessions"]:
+                if WEEKDAYS[date.weekday()] in session["days"]:
+                    audit_session(building, date, session, cells.pop(session["hours"]), counts)
+            assert not any(cells.values()), (date, cells)
+        audit_tallies(report, building, before, counts)
+
+
+def random_when(years):
+    first = datetime.date(random.choice(years), 1, 1) + datetime.timedelta(random.choice([-5, random.randrange(365)]))
+    start = random.randrange(24)
+    parts = {
+        "dates": f"{first}..{first + datetime.timedelta(random.choice([0, 9, 90]))}",
+        "weeks": random.choice(["odd", "even"]),
+        "days": random.sample(WEEKDAYS, random.randint(1, 5)),
+        "hours": f"{start:02}:30-{random.randint(start + 1, 24):02}:00",
+    }
+    return dict(random.sample(list(parts.items()), random.randint(1, 3)))
+
+
+def random_building(household_count, session_length, years):
+    sessions = []
+    for start in range(0, 24, session_length):
+        days, split = random.sample(WEEKDAYS, random.randint(5, 7)), random.randint(1, 4)
+        hours = f"{start:02}:00-{start + session_length:02}:00"
+        sessions.append({"hours": hours, "days": days[:split], "popular": True})
+        sessions.append({"hours": hours, "days": days[split:], "popular": False})
+
+    households = []
+    for number in range(household_count):
+        weeks = random.choice([{}, {}, {"weeks": "odd"}, {"weeks": "even"}])
+        never = [random_when(years) for _ in range(random.randrange(3))]
+        households.append({"name": f"Lägenhet{number}", "never": never, **weeks})
+
+    closures = [{**random_when(years), "reason": "Repairs"} for _ in range(3)]
+    return {"name": "Linden", "sessions": sessions, "closures": closures, "households": households}
+
+
+random.seed(1)
+for size in [1, 2, 3, 5, 7, 12, 20, 30]:
+    three_years = [2026, 2027, 2028]  # 2026 has 53 weeks, and 2028 is a leap year.
+    audit(random_building(size, random.choice([3, 4, 6]), three_years), three_years)
+
+# This is far more than share one laundry room: 300 households, and sessions round the clock.
+audit(random_building(300, 1, [2028]), [2028])
