@@ -22,13 +22,14 @@ pub spec fn shows_closures(session: Session, closures: [Closure]) -> Bool {
 
 // Returns the sessions in the order that they're dealt.
 pub fn sessions_of(house: Building, days: [Day]) -> List<Session> {
-  claim if almanac.is_in_order(days) { never_clash(result) }
+  proved require almanac.is_in_order(days)
+  claim never_clash(result)
   claim every session in result { shows_closures(session, house.closures) }
 
   var sessions = List<Session>()
   for at, day in days {
-    invariant if almanac.is_in_order(days) { never_clash(sessions) }
-    invariant if almanac.is_in_order(days) and at < days.size {
+    invariant never_clash(sessions)
+    invariant if at < days.size {
       every session in sessions { session.day.date < days[at].date }
     }
 
