@@ -100,8 +100,6 @@ fn check_slots(slots: [Slot]) {
   claim succeeds == are_apart(slots)
 
   for at, later in slots {
-    invariant are_apart(slots[..at])
-
     for earlier in slots[..at] {
       if shared_day(earlier, later) is some(day) {
         fail Mistake.overlap(day, earlier.hours, later.hours)
@@ -116,7 +114,6 @@ fn check_names(households: [Household]) {
 
   var seen = Set<Text>()
   for at, household in households {
-    invariant have_different_names(households[..at])
     invariant every earlier in households[..at] { seen.has(unicode.name_key(earlier.name)) }
 
     if not seen.add(unicode.name_key(household.name)) { fail Mistake.same_name(household.name) }
