@@ -23,3 +23,21 @@
 6. My tally is exactly what I brought forward plus what the chart gives me, and next year starts
    from it.
 7. Odd and even weeks are the ones in a Swedish calendar, also when week 1 follows week 53.
+
+## Other rules
+- A day's popular sessions are dealt before its ordinary ones, and each kind in order of time.
+- Ordinary sessions, and popular ones that are still tied, go first to a household with no session
+  that day, then to the one with the fewest sessions in all, then to the one that's owed most.
+- After that, the longest wait wins, less a day for each time that the household has had the same
+  weekday and hours. The last tie goes to the household that's listed first.
+- A closed session is lost by the household whose turn it would be if all lost sessions had been
+  had. Popular and ordinary sessions are owed separately, and what's still owed is carried.
+- There is no limit on how many sessions a household gets in a day or a week.
+- Sessions can't overlap or pass midnight, though one may end at 24:00. Times are clock times.
+- Two households' names must differ in more than case. A name must be spelled exactly as in the
+  carried tallies to find its tally. The tally of a household that has left is kept.
+- `starts_like` copies the whole tally, and is ignored without `--carry` or once the household has
+  a tally of its own.
+- `--carry` only takes the tallies of the year before. Without it, everybody starts from zero.
+- `--save` only replaces an empty file or the same year's tallies. If saving fails, no chart is
+  printed.
