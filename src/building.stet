@@ -40,8 +40,18 @@ pub Closure is Json
 File is Json
 
 pub fn Household.accepts(self, day: Day, hours: Hours) -> Bool {
+  claim result == @can_take(day, hours)
+
   if @weeks is some(weeks) and weeks != Weeks.of(day) { return false }
   not @never.any(when => when.touches(day, hours))
+}
+
+pub spec fn Household.rules_out(self, day: Day, minute: Int) -> Bool {
+  (@weeks is some(weeks) and not weeks.has(day)) or any when in @never { when.has(day, minute) }
+}
+
+pub spec fn Household.can_take(self, day: Day, hours: Hours) -> Bool {
+  every minute in hours.start..hours.end { not @rules_out(day, minute) }
 }
 
 pub type Building {

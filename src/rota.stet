@@ -2,7 +2,6 @@
 import json { Json }
 import time
 import ./building { Household }
-import ./times
 import ./timetable { Session }
 
 // A household's sessions of one kind. Those that were made up are among the ones that it has had.
@@ -168,8 +167,7 @@ pub fn Outcome.holder(self) -> Size? {
 
 // The rest of this file states the rules, for the claims above.
 spec fn can_take(household: Household, session: Session) -> Bool {
-  (household.weeks is none or household.weeks == times.Weeks.of(session.day))
-    and every when in household.never { not when.touches(session.day, session.hours) }
+  household.can_take(session.day, session.hours)
 }
 
 // A session is only given when the room is open, and only given to or lost by a household that can

@@ -62,6 +62,8 @@ pub type Weeks = odd | even
 
 // This goes by the week's number, and not by counting weeks, since week 1 may follow week 53.
 pub fn Weeks.of(day: Day) -> Weeks {
+  claim every weeks: Weeks { (result == weeks) == weeks.has(day) }
+
   if day.week % 2 == 1 { :odd } else { :even }
 }
 
@@ -81,9 +83,29 @@ pub When is Json
 
 // Says whether any of a session falls at such a time.
 pub fn When.touches(self, day: Day, hours: Hours) -> Bool {
+  claim result == any minute in hours.start..hours.end { @has(day, minute) }
+
   if @dates is some(dates) and not (dates.first <= day.date <= dates.last) { return false }
   if @weeks is some(weeks) and weeks != Weeks.of(day) { return false }
   if @days is some(days) and not days.has(day.weekday) { return false }
   if @hours is some(own) and not own.overlaps(hours) { return false }
   true
+}
+
+// The rest of this file says what a wish or a closure means, for the claims. It mustn't call the
+// code above, or a slip there would change the rules too.
+pub spec fn Weeks.has(self, day: Day) -> Bool {
+  match self {
+    :odd => day.week % 2 != 0
+    :even => day.week % 2 == 0
+  }
+}
+
+// Says whether one minute of a day is at such a time.
+pub spec fn When.has(self, day: Day, minute: Int) -> Bool {
+  is_in_dates = if @dates is some(dates) { dates.first <= day.date <= dates.last } else { true }
+  is_in_weeks = if @weeks is some(weeks) { weeks.has(day) } else { true }
+  is_in_days = if @days is some(days) { days.has(day.weekday) } else { true }
+  is_in_hours = if @hours is some(hours) { hours.has(minute) } else { true }
+  is_in_dates and is_in_weeks and is_in_days and is_in_hours
 }

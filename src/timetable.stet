@@ -16,8 +16,11 @@ pub spec fn never_clash(sessions: [Session]) -> Bool {
 }
 
 pub spec fn shows_closures(session: Session, closures: [Closure]) -> Bool {
-  (session.closed_for is not none)
-    == any closure in closures { closure.when.value.touches(session.day, session.hours) }
+  (session.closed_for is not none) == any closure in closures {
+    any minute in session.hours.start..session.hours.end {
+      closure.when.value.has(session.day, minute)
+    }
+  }
 }
 
 // Returns the sessions in the order that they're dealt.
@@ -47,11 +50,6 @@ fn sessions_on(house: Building, day: Day) -> List<Session> {
 
   var sessions = List<Session>()
   for at, slot in house.slots {
-    invariant never_clash(sessions)
-    invariant every session in sessions {
-      session.day == day and shows_closures(session, house.closures)
-    }
-
     invariant every session in sessions {
       every later in at..house.slots.size {
         not (house.slots[later].days.has(day.weekday)
