@@ -63,11 +63,26 @@ pub type Building {
   pub readonly households: List<Household>,
 }
   claim are_apart(@slots)
+  claim are_in_dealing_order(@slots)
   claim have_different_names(@households)
 
 pub spec fn are_apart(slots: [Slot]) -> Bool {
   every later in 0..slots.size {
-    every earlier in 0..later { shared_day(slots[earlier], slots[later]) is none }
+    every earlier in 0..later { not collide(slots[earlier], slots[later]) }
+  }
+}
+
+spec fn collide(a: Slot, b: Slot) -> Bool {
+  (any day in a.days { b.days.has(day) })
+    and any minute in a.hours.start..a.hours.end { b.hours.has(minute) }
+}
+
+pub spec fn are_in_dealing_order(slots: [Slot]) -> Bool {
+  every later in 0..slots.size {
+    every earlier in 0..later {
+      (a, b) = (slots[earlier], slots[later])
+      if a.is_popular == b.is_popular { a.hours.start <= b.hours.start } else { a.is_popular }
+    }
   }
 }
 
@@ -79,6 +94,8 @@ pub spec fn have_different_names(households: [Household]) -> Bool {
 
 // Returns a day on which the two would need the room at the same time.
 fn shared_day(a: Slot, b: Slot) -> Weekday? {
+  claim (result is not none) == collide(a, b)
+
   if not a.hours.overlaps(b.hours) { return none }
   a.days.first_where(day => b.days.has(day))
 }
@@ -97,6 +114,9 @@ Mistake is Shown {
 }
 
 pub fn read(source: [u8]) -> Building {
+  claim if succeeds { is_built_from(result, json.decode_strict<File>(source)) }
+  claim if json.decode_strict<File>(source) returns file { succeeds == is_valid(file) }
+
   File { name, sessions, closures, households } = json.decode_strict<File>(source)
   if sessions.is_empty() { fail Mistake.no_sessions }
   if households.is_empty() { fail Mistake.no_households }
@@ -104,6 +124,29 @@ pub fn read(source: [u8]) -> Building {
   check_slots(slots)
   check_names(households)
   Building { name, slots, closures, households }
+}
+
+// Nothing that the caretaker wrote is dropped, added or changed.
+spec fn is_built_from(house: Building, file: File) -> Bool {
+  house.name == file.name
+    and is_permutation(house.slots, file.sessions)
+    and house.closures == file.closures
+    and house.households == file.households
+}
+
+spec fn is_valid(file: File) -> Bool {
+  file.sessions.size > 0
+    and file.households.size > 0
+    and are_apart(file.sessions)
+    and look_different(file.households)
+}
+
+spec fn look_different(households: [Household]) -> Bool {
+  every later in 0..households.size {
+    every earlier in 0..later {
+      unicode.name_key(households[earlier].name) != unicode.name_key(households[later].name)
+    }
+  }
 }
 
 fn check_slots(slots: [Slot]) {
@@ -121,10 +164,14 @@ fn check_slots(slots: [Slot]) {
 // Names that differ only in case or spacing would look like one household on the door.
 fn check_names(households: [Household]) {
   claim if succeeds { have_different_names(households) }
+  claim succeeds == look_different(households)
 
   var seen = Set<Text>()
   for at, household in households {
     invariant every earlier in households[..at] { seen.has(unicode.name_key(earlier.name)) }
+    invariant every key in seen {
+      any earlier in 0..at { unicode.name_key(households[earlier].name) == key }
+    }
 
     if not seen.add(unicode.name_key(household.name)) { fail Mistake.same_name(household.name) }
   }
