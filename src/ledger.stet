@@ -2,7 +2,7 @@
 import json { Json }
 import ./almanac { Year }
 import ./building { Household }
-import ./rota { Tally }
+import ./rota { Count, Tally }
 
 // The tallies at the end of a year, by household. Those of households that have left are kept.
 pub data Ledger { year: Year, tallies: Map<Text, Tally> }
@@ -55,16 +55,36 @@ pub fn read(source: [u8], year: Int) -> Ledger {
 
 // Returns the tally that each household starts the year with.
 pub fn opening(carried: Map<Text, Tally>, households: [Household]) -> List<Tally> {
-  claim if households.all(household => carried.has(household.name)) { succeeds }
+  claim fails == any household in households {
+    not carried.has(household.name)
+      and household.starts_like is some(other)
+      and not carried.has(other)
+  }
+
   claim if succeeds {
-    result.size == households.size and every who, household in households {
-      if carried.get(household.name) is some(own) { identical(result[who], own) }
-    }
+    result.size == households.size
+      and every who, household in households { opens_with(result[who], household, carried) }
   }
 
   var tallies = List<Tally>()
   for household in households { tallies.push(opening_tally(carried, household)) }
   tallies
+}
+
+// A household's own tally comes first, then that of the one that it starts like, and then zero.
+pub spec fn opens_with(tally: Tally, household: Household, carried: Map<Text, Tally>) -> Bool {
+  if carried.has(household.name) { return identical(carried.get(household.name), tally) }
+  if household.starts_like is some(other) { return identical(carried.get(other), tally) }
+  is_zero(tally)
+}
+
+// This is spelled out, since `Tally {}` would follow a slip in the defaults.
+pub spec fn is_zero(tally: Tally) -> Bool {
+  zero = Count { had: 0, lost: 0, made_up: 0 }
+  tally.popular == zero
+    and tally.ordinary == zero
+    and tally.latest is none
+    and tally.by_time.is_empty()
 }
 
 fn opening_tally(carried: Map<Text, Tally>, household: Household) -> Tally {

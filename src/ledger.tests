@@ -1,5 +1,4 @@
-import ./rota { Count }
-import ./samples { building_file, days_from, four_a_day }
+import ./samples { building_file, day_at, days_from, four_a_day }
 import ./timetable
 
 fn with_evenings(had: Size) -> Tally { Tally { popular: Count { had } } }
@@ -44,6 +43,24 @@ test "a newcomer can start like another household, until it has a tally of its o
   expect opening(carried, households) == [with_evenings(7)]
   carried["New"] = with_evenings(30)
   expect opening(carried, households) == [with_evenings(30)]
+}
+
+test "starting like a household copies all of its tally, even if it has left" {
+  gone = Tally {
+    popular: Count { had: 9, lost: 3, made_up: 1 },
+    ordinary: Count { had: 20, lost: 2 },
+    latest: day_at("2027-12-30").date,
+    by_time: Map.of_pairs([("thursday 17:00-21:00", 9)]),
+  }
+
+  households = [Household { name: "New", starts_like: "Gone" }]
+  expect opening(Map.of_pairs([("Gone", gone)]), households) == [gone]
+}
+
+test "a newcomer can't start like itself, or like another newcomer" {
+  other = each("New", "Newer")
+  households = [Household { name: "Newer" }, Household { name: "New", starts_like: other }]
+  expect opening(Map(), households) fails Mistake.nobody_to_start_like("New", _)
 }
 
 fn deal_days(house: building.Building, days: [almanac.Day], tallies: [Tally]) -> rota.Rota {

@@ -31,6 +31,25 @@ fn read_building(file: cli.File) -> Building {
 data Start { carried: Map<Text, Tally>, opening: List<Tally> }
 
 fn read_start(carry: cli.File?, house: Building, year: almanac.Year) -> Start {
+  claim if succeeds { result.opening.size == house.households.size }
+  claim if succeeds and carry is none {
+    result.carried.is_empty() and every tally in result.opening { ledger.is_zero(tally) }
+  }
+
+  claim if succeeds and carry is some(file) {
+    any io.read(path, _) returned source {
+      path == file.path()
+        and ledger.read(source, year - 1) returns saved
+        and identical(result.carried, saved.tallies)
+    }
+  }
+
+  claim if succeeds and carry is not none {
+    every who, household in house.households {
+      ledger.opens_with(result.opening[who], household, result.carried)
+    }
+  }
+
   file = carry
     else return Start { carried: Map(), opening: List.filled(house.households.size, Tally {}) }
   source = io.read(file.path()) catch e { fail Failure { message: "{e}" } }
