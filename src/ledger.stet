@@ -28,6 +28,7 @@ Mistake is Shown {
 
 pub fn Ledger.to_text(self) -> Text {
   claim json.decode_strict<Ledger>(result) == self
+  claim json.spells(result, self)
 
   json.encode(self)
 }
@@ -36,6 +37,12 @@ pub fn Ledger.to_text(self) -> Text {
 pub fn read(source: [u8], year: Int) -> Ledger {
   claim if succeeds {
     result == json.decode_strict<Ledger>(source) and result.year == year
+  }
+
+  claim every saved: Ledger {
+    if json.spells(source, saved) and saved.year == year and is_possible(saved) {
+      succeeds and result == saved
+    }
   }
 
   ledger = json.decode_strict<Ledger>(source)
@@ -51,6 +58,21 @@ pub fn read(source: [u8], year: Int) -> Ledger {
   }
 
   ledger
+}
+
+// No count is above one session for every minute since the year 1.
+pub spec fn is_possible(ledger: Ledger) -> Bool {
+  minutes = ledger.year * 366 * 24 * 60
+  every _, tally in ledger.tallies {
+    max(tally.popular.had, tally.popular.lost) <= minutes
+      and max(tally.ordinary.had, tally.ordinary.lost) <= minutes
+      and every _, count in tally.by_time { count <= minutes }
+  }
+}
+
+pub proof fn reads_back(saved: Ledger) {
+  require is_possible(saved)
+  claim if saved.to_text() returns text { read(text, saved.year) == saved }
 }
 
 // Returns the tally that each household starts the year with.
