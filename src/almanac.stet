@@ -16,7 +16,7 @@ pub type WrongDays {}
 
 WrongDays is Shown {
   fn text(self) -> LogLine {
-    "Python's calendar didn't give each day of the year once, in order"
+    "Python's calendar didn't give each day of the year once, in order, with its weekday and week"
   }
 }
 
@@ -26,14 +26,34 @@ pub spec fn is_in_order(days: [Day]) -> Bool {
   }
 }
 
-// Nothing is proved about Python, and a repeated day would be dealt twice, so this checks the
-// dates.
+pub spec fn is_whole_year(days: [Day], year: Year) -> Bool {
+  every date: time.Date {
+    (date.year == year) == any day in days { day.date == date }
+  }
+}
+
+pub spec fn is_as_in_calendar(day: Day) -> Bool {
+  day.weekday == Weekday.all[day.date.weekday() - 1] and day.week == day.date.iso_week().1
+}
+
+// Nothing is proved about Python, so this checks its answer. A repeated day would be dealt twice,
+// and a wrong weekday or week would give a household a session that it ruled out.
 pub fn days_of(year: Year) -> List<Day> {
   claim if succeeds { is_in_order(result) }
+  claim if succeeds { is_whole_year(result, year) }
+  claim if succeeds {
+    every day in result { is_as_in_calendar(day) }
+  }
 
   days = Almanac.days(year)
   first = time.Date { year, month: 1, day: 1 }
   last = time.Date { year, month: 12, day: 31 }
   if days.map(day => day.date) != first.through(last) { fail WrongDays {} }
+  for day in days {
+    if Int(day.weekday) + 1 != day.date.weekday() or day.week != day.date.iso_week().1 {
+      fail WrongDays {}
+    }
+  }
+
   days
 }

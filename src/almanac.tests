@@ -18,9 +18,10 @@ test "a leap year has 366 days" {
   expect days_of(2027).size == 365 and days_of(2028).size == 366 and days_of(2100).size == 365
 }
 
-// Any 28 years that don't cross a century have every kind of year.
+// Any 28 years that don't cross a century have every kind of year. The first days of 2101 and 2201
+// are in the last week of a century year that isn't a leap year.
 test "Python's weekdays and weeks agree with Stet's own" {
-  for year in [1, 2100, 9999] + List.filled_by(28, n => 2020 + n) {
+  for year in [1, 2100, 2101, 2201, 9999] + List.filled_by(28, n => 2020 + n) {
     for day in days_of(year) {
       expect Int(day.weekday) + 1 == day.date.weekday() and day.week == day.date.iso_week().1
     }
@@ -30,5 +31,13 @@ test "Python's weekdays and weeks agree with Stet's own" {
 test "a repeated, missing or foreign day is refused" {
   days = days_of(2027)
   Almanac.days.answer_next(each([days[0]] + days, copy days[1..], days_of(2026)))
+  expect days_of(2027) fails WrongDays {}
+}
+
+// 31 December 2027 is a Friday in week 52.
+test "a wrong weekday or week is refused" {
+  var days = days_of(2027)
+  days[364] = each(Day { ..days[364], weekday: :sunday }, Day { ..days[364], week: 53 })
+  Almanac.days.answer_next(days)
   expect days_of(2027) fails WrongDays {}
 }
