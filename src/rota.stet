@@ -182,10 +182,10 @@ spec fn respects_wishes(entry: Entry, households: [Household]) -> Bool {
   }
 }
 
-spec data Recount { had: Int, lost: Int, made_up: Int }
+pub spec data Recount { had: Int, lost: Int, made_up: Int }
 
 // Counts from the opening tally and the entries, and knows nothing of the running tallies.
-spec fn recount(opening: Tally, entries: [Entry], who: Int, is_popular: Bool) -> Recount {
+pub spec fn recount(opening: Tally, entries: [Entry], who: Int, is_popular: Bool) -> Recount {
   start = if is_popular { opening.popular } else { opening.ordinary }
   Recount {
     had: start.had + entries.count(

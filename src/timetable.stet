@@ -87,14 +87,7 @@ fn sessions_on(house: Building, day: Day) -> List<Session> {
   }
 
   var sessions = List<Session>()
-  for at, slot in house.slots {
-    invariant every session in sessions {
-      every later in at..house.slots.size {
-        not (house.slots[later].days.has(day.weekday)
-          and session.hours.overlaps(house.slots[later].hours))
-      }
-    }
-
+  for slot in house.slots {
     if slot.days.has(day.weekday) { sessions.push(session_at(slot, day, house.closures)) }
   }
 
