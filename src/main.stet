@@ -89,6 +89,41 @@ fn save(path: Path, tallies: Ledger) {
 }
 
 fn run(options: Options) {
+  // One year is dealt, from the building, the days and the tallies that the command line names.
+  claim rota.deal.calls.size <= 1
+  claim before read_building(file) { identical(file, options.building) }
+  claim before almanac.days_of(year) { year == options.year }
+  claim before read_start(carry, house, year) {
+    identical(carry, options.carry)
+      and year == options.year
+      and last read_building returned read
+      and identical(read, house)
+  }
+
+  claim before rota.deal(sessions, households, opening) {
+    any timetable.sessions_of(house, days) returned laid_out {
+      sessions == laid_out
+        and households == house.households
+        and last read_building returned read
+        and identical(read, house)
+        and last almanac.days_of returned given
+        and given == days
+        and last read_start returned start
+        and identical(start.opening, opening)
+    }
+  }
+
+  // What's saved is how that year closed, and it's saved before any chart is printed.
+  claim before save(_, saved) {
+    any rota.deal(_, households, _) returned dealt {
+      saved.year == options.year
+        and last read_start returned start
+        and identical(saved.tallies, ledger.updated(start.carried, households, dealt.closing))
+    }
+  }
+
+  claim before io.with_stdout(_) { options.save is none or save returned _ }
+
   house = read_building(options.building)
   days = almanac.days_of(options.year) catch e { fail Failure { message: "{e}" } }
   Start { carried, opening } = read_start(options.carry, house, options.year)
