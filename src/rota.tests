@@ -1,3 +1,4 @@
+import random
 import ./almanac { Day }
 import ./samples { building_file, days_from, evenings, four_a_day, named }
 
@@ -103,4 +104,115 @@ test "a closure that's added later leaves the days before it as they were" {
   closure = `{"dates":"2027-02-01..2027-02-03","reason":"Leak"}`
   changed = deal_file(building_file(four_a_day, named("ABCDE"), closure), days)
   expect changed.entries[..31 * 4] == planned.entries[..31 * 4]
+}
+
+// The rest of this file is a plain model of the order in NOTES.md. It keeps no tallies, and counts
+// from the earlier entries each time.
+data Past { had: List<Session>, popular: Counted, ordinary: Counted }
+data Counted { had: Int, owed: Int }
+
+fn counted(start: Count, entries: [Entry], who: Size) -> Counted {
+  var had: Int = start.had, owed: Int = start.lost - start.made_up
+  for entry in entries {
+    if entry.outcome == :given(who) or entry.outcome == :made_up(who) { had += 1 }
+    if entry.outcome == :made_up(who) { owed -= 1 }
+    if entry.outcome == :lost(who) { owed += 1 }
+  }
+
+  Counted { had, owed }
+}
+
+fn past_of(who: Size, opening: Tally, earlier: [Entry]) -> Past {
+  Past {
+    had: earlier
+      .filter(entry => entry.outcome == :given(who) or entry.outcome == :made_up(who))
+      .map(entry => entry.session),
+    popular: counted(opening.popular, earlier.filter(entry => entry.session.is_popular), who),
+    ordinary: counted(opening.ordinary, earlier.filter(entry => not entry.session.is_popular), who),
+  }
+}
+
+fn Past.days_waited(self, session: Session) -> Int {
+  latest = @had.last() else return Int.max_value()
+  repeats = @had.count(own => own.day.weekday == session.day.weekday and own.hours == session.hours)
+  session.day.date.day_number() - latest.day.date.day_number() - repeats
+}
+
+fn keep_lowest(edit line: List<Size>, key: fn(Size) -> Int) {
+  lowest = line.map(who => key(who)).min()
+  line.retain(who => key(who) == lowest)
+}
+
+fn keep_neediest(edit line: List<Size>, counts: [Counted], is_closed: Bool) {
+  if is_closed {
+    keep_lowest(edit line, who => counts[who].had + counts[who].owed)
+  } else {
+    keep_lowest(edit line, who => counts[who].had)
+    keep_lowest(edit line, who => -counts[who].owed)
+  }
+}
+
+fn model_outcome(session: Session, households: [Household], pasts: [Past]) -> Outcome {
+  var line = List<Size>()
+  for who, household in households {
+    if household.accepts(session.day, session.hours) { line.push(who) }
+  }
+
+  is_closed = session.closed_for is not none
+  totals = pasts.map(past => Counted {
+    had: past.popular.had + past.ordinary.had,
+    owed: past.popular.owed + past.ordinary.owed,
+  })
+
+  if session.is_popular {
+    keep_neediest(edit line, pasts.map(past => past.popular), is_closed)
+  }
+
+  keep_lowest(edit line, who => if pasts[who].had.any(own => own.day == session.day) {
+    1
+  } else {
+    0
+  })
+
+  keep_neediest(edit line, totals, is_closed)
+  keep_lowest(edit line, who => -pasts[who].days_waited(session))
+
+  who = line.first() else return :unclaimed
+  owed = if session.is_popular { pasts[who].popular.owed } else { pasts[who].ordinary.owed }
+  if is_closed { :lost(who) } else if owed > 0 { :made_up(who) } else { :given(who) }
+}
+
+// Counts that are this small often tie, so the later rules get their turn.
+fn random_count(edit rng: random.Rng) -> Count {
+  made_up = rng.below(2)
+  Count { had: made_up + rng.below(3), lost: made_up + rng.below(4), made_up }
+}
+
+fn random_household(edit rng: random.Rng, number: Int) -> Text {
+  wishes = ["", "", `{"weeks":"odd"}`, `{"days":["saturday","sunday"]}`, `{"hours":"18:00-24:00"}`]
+  `{"name":"` + "{number}" + `","never":[` + wishes[rng.below(wishes.size)] + "]}"
+}
+
+test "every session goes where the plain model says" (seed: u64) {
+  var rng = random.new(seed)
+  size = 1 + rng.below(7)
+  households = List.filled_by(size, number => random_household(edit rng, number))
+  opening = List.filled_by(size, _ => Tally {
+    popular: random_count(edit rng),
+    ordinary: random_count(edit rng),
+  })
+
+  slots =
+    `{"hours":"07:00-12:00"},{"hours":"12:00-17:00","days":["saturday"],"popular":true},` + evenings
+  house = building.read(building_file(slots, households.join(",")))
+  var sessions = timetable.sessions_of(house, days_from("2026-12-21", 28))
+  for edit session in sessions {
+    if rng.below(4) == 0 { session.closed_for = "Leak" }
+  }
+
+  entries = deal(sessions, house.households, opening).entries
+  for at, session in sessions {
+    pasts = List.filled_by(size, who => past_of(who, opening[who], entries[..at]))
+    expect entries[at].outcome == model_outcome(session, house.households, pasts)
+  }
 }
