@@ -33,6 +33,28 @@ test "the chart has a column for each time, and marks what's popular, closed, ma
     """
 }
 
+test "sessions that only start together get a column each, and a reason is given once" {
+  house = building.read(
+    building_file(
+      `{"hours":"09:00-12:00","days":["monday"]},{"hours":"09:00-11:00","days":["tuesday"]},`
+        + `{"hours":"09:00-12:00","days":["wednesday"]},{"hours":"17:00-21:00"}`,
+      `{"name":"Ek","never":[{"days":["wednesday"],"hours":"17:00-18:00"}]}`,
+      `{"dates":"2027-03-03","reason":"Leak"},{"days":["wednesday"],"reason":"Cleaning"}`,
+    )
+  )
+  days = days_from("2027-03-01", 3)
+  dealt = rota.deal(timetable.sessions_of(house, days), house.households, [Tally {}])
+  expect door_chart(house, days, dealt.entries).trim_prefix(legend) == """
+
+    March 2027
+    Week  Day     09:00-11:00  09:00-12:00   17:00-21:00
+       9  Mon  1               Ek            Ek
+          Tue  2  Ek                         Ek
+          Wed  3               (closed: Ek)  (closed)     Leak
+
+    """
+}
+
 test "the tallies tell this year's sessions from those brought forward" {
   house = building.read(building_file(evenings, `{"name":"Åberg"},{"name":"Ek"}`))
   opening = Tally { popular: Count { had: 20, lost: 3, made_up: 2 }, ordinary: Count { had: 7 } }

@@ -29,6 +29,8 @@ test "a damaged tally is refused" {
 test "a count that would overflow is refused" {
   tally = each(
     `{"popular":{"had":72057594037927936}}`,
+    `{"popular":{"lost":72057594037927936}}`,
+    `{"ordinary":{"had":72057594037927936}}`,
     `{"ordinary":{"lost":72057594037927936}}`,
     `{"by_time":{"monday 17:00-21:00":72057594037927936}}`,
   )

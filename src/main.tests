@@ -115,3 +115,38 @@ test "a newcomer starts from zero with a warning, unless it starts like a neighb
       == refusal("a: there's no tally of E for D to start like")
   })
 }
+
+// A caretaker keeps this file for a year, so a later version has to go on from it as it stands.
+test "a saved file keeps its format, down to the names of the weekly times" with scenarios {
+  with_tool(() => {
+    mondays = `{"hours":"17:00-21:00","days":["monday"],"popular":true}`
+    write_file("in", building_file(mondays, named("A"), `{"dates":"2028-12-25","reason":"Leak"}`))
+    write_file(
+      "a",
+      `{"year":2027,"tallies":{"A":{"popular":{"had":10,"lost":3,"made_up":1},`
+        + `"ordinary":{"had":5,"lost":1,"made_up":0},"latest":"2027-12-27",`
+        + `"by_time":{"monday 17:00-21:00":10}}}}`,
+    )
+    expect run_command("in 2028 --carry a --save b").exit_code == 0
+    expect read_file("b")
+      == `{"year":2028,"tallies":{"A":{"popular":{"had":61,"lost":4,"made_up":3},`
+        + `"ordinary":{"had":5,"lost":1,"made_up":0},"latest":"2028-12-18",`
+        + `"by_time":{"monday 17:00-21:00":61}}}}`
+  })
+}
+
+test "saving replaces an empty file" with scenarios {
+  with_tool(() => {
+    write_file("a", "")
+    expect run_command("in 2027 --save a").exit_code == 0
+    expect run_command("in 2028 --carry a").stdout.contains("C             121        122    243 ")
+  })
+}
+
+test "without --carry everybody starts from zero, even with starts_like" with scenarios {
+  with_tool(() => {
+    plain = run_command("in 2027")
+    write_file("in", building_file(evenings, named("AB") + `,{"name":"C","starts_like":"Gone"}`))
+    expect plain.exit_code == 0 and run_command("in 2027") == plain
+  })
+}

@@ -19,3 +19,11 @@ code=0
 "$PROGRAM" missing.json 2027 2> errors || code=$?
 test "$code" = 1
 grep -qF 'no such file' errors
+
+# A chart that couldn't be written mustn't look like a success.
+if test -w /dev/full; then
+  code=0
+  "$PROGRAM" building.json 2027 > /dev/full 2> errors || code=$?
+  test "$code" = 1
+  grep -qF 'the chart is incomplete' errors
+fi
