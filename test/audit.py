@@ -79,9 +79,21 @@ def audit_tallies(report, building, before, after):
             assert row.split() == [household["name"], *map(str, numbers)], row
 
 
-def audit(building, years):
-    counts, carry = collections.defaultdict(collections.Counter), []
+def start_newcomers(building, known, counts):
+    """Gives each household that isn't known yet the counts of the one that it starts like, if any."""
+    for household in building["households"]:
+        if household["name"] not in known and "starts_like" in household:
+            for is_popular in [True, False]:
+                counts[household["name"], is_popular] = counts[household["starts_like"], is_popular].copy()
+    known.update(household["name"] for household in building["households"])
+
+
+def audit(building, years, households_by_year=None):
+    counts, known, carry = collections.defaultdict(collections.Counter), set(), []
     for year in years:
+        if households_by_year:
+            building["households"] = households_by_year[year]
+        start_newcomers(building, known, counts)
         random.shuffle(building["households"])  # A tally has to follow the name.
         with open("building.json", "w") as file:
             json.dump(building, file)
@@ -135,3 +147,10 @@ for size in [1, 2, 3, 5, 7, 12, 20, 30]:
 
 # This is far more than share one laundry room: 300 households, and sessions round the clock.
 audit(random_building(300, 1, [2028]), [2028])
+
+# Berg is away for a year and comes back. Dahl starts from zero, Ek like Berg who has just left, and
+# Farah like Chen who stays. In the last year, Ek and Farah go on from their own tallies.
+berg, chen, dahl = {"name": "Berg", "weeks": "odd"}, {"name": "Chen"}, {"name": "Dahl"}
+ek, farah = {"name": "Ek", "starts_like": "Berg"}, {"name": "Farah", "starts_like": "Chen"}
+moves = {2026: [berg, chen], 2027: [chen, dahl, ek, farah], 2028: [berg, chen, dahl, ek, farah]}
+audit(random_building(0, 4, three_years), three_years, moves)
