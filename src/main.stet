@@ -23,6 +23,12 @@ Options is cli.Cli { building as "BUILDING", year as "YEAR" }
 type Failure { message: LogLine }
 
 fn read_building(file: cli.File) -> Building {
+  claim if succeeds {
+    any io.read(path, _) returned source {
+      path == file.path() and building.read(source) returns house and identical(result, house)
+    }
+  }
+
   source = io.read(file.path()) catch e { fail Failure { message: "{e}" } }
   building.read(source) catch e { fail Failure { message: "{file}: {e}" } }
 }
@@ -122,7 +128,20 @@ fn run(options: Options) {
     }
   }
 
+  claim before save(path, _) { options.save is some(file) and path == file.path() }
   claim before io.with_stdout(_) { options.save is none or save returned _ }
+
+  // The chart and the tables are drawn from that same dealing, and lost output is a failure.
+  claim if succeeds { io.with_stdout returned _ }
+  claim before chart.door_chart(_, _, entries) {
+    last rota.deal returned dealt and entries == dealt.entries
+  }
+
+  claim before chart.tally_tables(_, opened, closed) {
+    any rota.deal(_, _, opening) returned dealt {
+      identical(opened, opening) and identical(closed, dealt.closing)
+    }
+  }
 
   house = read_building(options.building)
   days = almanac.days_of(options.year) catch e { fail Failure { message: "{e}" } }
