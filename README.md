@@ -44,25 +44,44 @@ stay as they were. The exit code is 1 for a problem with a file, and 2 for a wro
 
 ## What's proved
 
-These hold of the dealing, for every building and any tallies brought forward:
+These hold for every building and any tallies brought forward. They start from the files as they
+were parsed, and stop at the sessions and tallies that are handed on to be printed and saved.
+src/promises.stet states the first four in a resident's terms.
 
-- No two sessions overlap, and each goes to one household at most. That Python gives each date once
-  and in order is checked on every run.
-- Nobody gets a session that they ruled out, or that a closure touches, and an open session is only
-  left free if everybody ruled it out. Matching a wish or a closure to a date, a week or a weekday
-  is only tested.
-- A popular session goes to a household that has had the fewest, among those that can take it.
-  Among those, it goes to one that's owed the most popular sessions.
-- A lost session isn't counted as had. The household's next session of that kind makes it up.
-- Each closing tally is the opening one plus the sessions that were dealt, lost and made up.
-- Saved tallies read back as they were, and a household opens the next year with exactly the tally
-  that it closed with.
+- Two households never have the room in the same minute.
+- Nobody has the room in a minute that they ruled out, or that a closure covers, whether that's by
+  dates, odd or even weeks, weekdays or hours.
+- Every session in the building file is dealt on each of its days, with its own hours and
+  popularity, and no other is. An open one is only left free if everybody ruled it out.
+- A popular session goes to a household that has had the fewest by then, among those that can take
+  it. Among those, it goes to one that's owed the most popular sessions.
+- A closed session is lost by a household that could have taken it, if there is one, and isn't
+  counted as had. The household's next session of that kind makes it up.
+- Each closing count is the opening one plus the sessions that were dealt, lost and made up.
+- A household opens the year with its own carried tally, or else with that of the household that it
+  starts like, or else from zero. If it should start like one that has no tally, the run is
+  refused. Without `--carry`, everybody opens from zero.
+- Saved tallies are accepted and read back as they were, unless a count is above one session for
+  every minute since the year 1. So a household opens the next year with exactly the tally that it
+  closed with. The tallies of those that have left are kept.
+- A building file that parses is accepted exactly when it has sessions that don't overlap and
+  households whose names look different. None of its sessions, closures or wishes is dropped.
+- The command deals once, from the files and the year that it was given. It hands that same result
+  to the chart and to `--save`, and prints no chart unless saving succeeded.
+
+## What's checked on every run
+
+- That Python gives each date of the year once and in order, with the weekday and the ISO week that
+  Stet's own calendar gives. If it doesn't, nothing is dealt. The proofs rely on this check.
 
 ## What's only tested
 
-- Python's weekdays and week numbers, against a second calendar, for every kind of year.
-- Reading the building file, and that every session in it is on the chart at its own time.
-- Whose turn a closure takes, who gets an ordinary session, and how other ties are broken.
-- The printed chart and tallies, and the command's wiring of `--carry` and `--save`. test/audit.py
-  checks printed charts against the rules, over three years, and for one of 300 households.
-- That a crash or a second run leaves the old tallies or the new ones, and never a part.
+- That Python passes that check, for every kind of year, and that week 1 follows week 53.
+- Parsing the command line and the building file: its keys and defaults, and hours and dates.
+- Which household loses a closed session, who gets an ordinary one, and how other ties are broken.
+  src/rota.tests compares these with a plain model.
+- Turning the result into the printed chart and tallies. test/audit.py checks printed charts
+  against the rules, over three years, with households that move, and for one of 300 households.
+- The warning about a newcomer that starts from zero.
+- Writing the saved file: its format, what it may replace, and that a crash or a second run leaves
+  the old tallies or the new ones, and never a part.
