@@ -47,6 +47,12 @@ test "a long closure is shared, and all of it is made up" {
   expect letters(building_file(evenings, named("ABC"), closure), 10) == "AbcbcB+C+B+C+A"
 }
 
+test "a closure of several days takes each session from the household whose turn it was" {
+  closure = `{"dates":"2027-01-05..2027-01-08","reason":"Leak"}`
+  expect letters(building_file(evenings, named("ABC")), 5) == "ABCAB"
+  expect letters(building_file(evenings, named("ABC"), closure), 5) == "Abcab"
+}
+
 test "a session that's made up still follows the household's wishes" {
   households = `{"name":"A","never":[{"days":["tuesday"]}]},` + named("BC")
   closure = `{"dates":"2027-01-04","reason":"Leak"}`
