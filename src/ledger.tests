@@ -85,6 +85,7 @@ table ruled_out(wish: Wish) -> Str {
 test "saving and carrying at New Year deals the same as going straight on" (
   wishes: Wishes,
   closed_from: DayOfDecember,
+  is_closed_into_january: Bool,
 ) {
   var households = List<Text>()
   for who, own in wishes {
@@ -92,7 +93,8 @@ test "saving and carrying at New Year deals the same as going straight on" (
     households.push(`{"name":"` + "{who}" + `","never":[` + ruled + "]}")
   }
 
-  closure = `{"reason":"Leak","dates":"2026-12-` + "{closed_from}" + `..2026-12-31"}`
+  closed_until = if is_closed_into_january { "2027-01-05" } else { "2026-12-31" }
+  closure = `{"reason":"Leak","dates":"` + "2026-12-{closed_from}..{closed_until}" + `"}`
   house = building.read(building_file(four_a_day, households.join(","), closure))
   (december, january) = (days_from("2026-12-11", 21), days_from("2027-01-01", 21))
   zeros = opening(Map(), house.households)

@@ -112,9 +112,37 @@ test "a closure that's added later leaves the days before it as they were" {
   expect changed.entries[..31 * 4] == planned.entries[..31 * 4]
 }
 
+type ClosedDays = Int where 1 <= it <= 14
+
+// The room may have been closed before, as long as that has been made up.
+test "whole days that are closed are lost by those who had them on the door" (
+  seed: u64,
+  length: ClosedDays,
+) {
+  var rng = random.new(seed)
+  households = List.filled_by(1 + rng.below(7), number => random_household(edit rng, number))
+  earlier = `{"dates":"2027-01-04..2027-01-05","reason":"Leak"}`
+  house = building.read(building_file(four_a_day, households.join(","), earlier))
+  days = days_from("2027-01-01", 28 + length)
+  opening = deal(
+    timetable.sessions_of(house, days[..28]),
+    house.households,
+    List.filled(households.size, Tally {}),
+  ).closing
+  expect opening.all(tally => tally.popular.owed() == 0 and tally.ordinary.owed() == 0)
+
+  planned = timetable.sessions_of(house, days[28..])
+  closed = planned.map(session => Session { ..session, closed_for: "Pipe work" })
+  door = deal(planned, house.households, opening).entries
+  for at, entry in deal(closed, house.households, opening).entries {
+    expect entry.outcome
+      == if door[at].outcome.holder() is some(who) { Outcome.lost(who) } else { Outcome.unclaimed }
+  }
+}
+
 // The rest of this file is a plain model of the order in NOTES.md. It keeps no tallies, and counts
 // from the earlier entries each time.
-data Past { had: List<Session>, popular: Counted, ordinary: Counted }
+data Past { had: List<Session>, lost: List<Session>, popular: Counted, ordinary: Counted }
 data Counted { had: Int, owed: Int }
 
 fn counted(start: Count, entries: [Entry], who: Size) -> Counted {
@@ -128,20 +156,44 @@ fn counted(start: Count, entries: [Entry], who: Size) -> Counted {
   Counted { had, owed }
 }
 
+// The sessions that the household has lost since it was last owed nothing.
+fn lost_lately(who: Size, opening: Tally, earlier: [Entry]) -> List<Session> {
+  var lost = List<Session>(), owed = opening.popular.owed() + opening.ordinary.owed()
+  for entry in earlier {
+    if entry.outcome == :lost(who) {
+      owed += 1
+      lost.push(entry.session)
+    }
+
+    if entry.outcome == :made_up(who) { owed -= 1 }
+    if owed == 0 { lost.clear() }
+  }
+
+  lost
+}
+
 fn past_of(who: Size, opening: Tally, earlier: [Entry]) -> Past {
   Past {
     had: earlier
       .filter(entry => entry.outcome == :given(who) or entry.outcome == :made_up(who))
       .map(entry => entry.session),
+    lost: lost_lately(who, opening, earlier),
     popular: counted(opening.popular, earlier.filter(entry => entry.session.is_popular), who),
     ordinary: counted(opening.ordinary, earlier.filter(entry => not entry.session.is_popular), who),
   }
 }
 
+// The sessions that count as the household's own, when this one is dealt.
+fn Past.turns(self, session: Session) -> List<Session> {
+  if session.closed_for is none { @had } else { @had + @lost }
+}
+
 fn Past.days_waited(self, session: Session) -> Int {
-  latest = @had.last() else return Int.max_value()
-  repeats = @had.count(own => own.day.weekday == session.day.weekday and own.hours == session.hours)
-  session.day.date.day_number() - latest.day.date.day_number() - repeats
+  turns = @turns(session)
+  latest = turns.map(own => own.day.date.day_number()).max() else return Int.max_value()
+  repeats =
+    turns.count(own => own.day.weekday == session.day.weekday and own.hours == session.hours)
+  session.day.date.day_number() - latest - repeats
 }
 
 fn keep_lowest(edit line: List<Size>, key: fn(Size) -> Int) {
@@ -174,7 +226,7 @@ fn model_outcome(session: Session, households: [Household], pasts: [Past]) -> Ou
     keep_neediest(edit line, pasts.map(past => past.popular), is_closed)
   }
 
-  keep_lowest(edit line, who => if pasts[who].had.any(own => own.day == session.day) {
+  keep_lowest(edit line, who => if pasts[who].turns(session).any(own => own.day == session.day) {
     1
   } else {
     0
