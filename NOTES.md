@@ -31,7 +31,8 @@
 - After that, the longest wait wins, less a day for each time that the household has had the same
   weekday and hours. The last tie goes to the household that's listed first.
 - A closed session is lost by the household whose turn it would be if all lost sessions had been
-  had. Popular and ordinary sessions are owed separately, and what's still owed is carried.
+  had, on their own days and hours. Those stop counting once the household is owed nothing.
+- Popular and ordinary sessions are owed separately, and what's still owed is carried.
 - If several closures touch a session, the chart gives the reason of the one that's listed first.
 - There is no limit on how many sessions a household gets in a day or a week.
 - Sessions can't overlap or pass midnight, though one may end at 24:00. Times are clock times.

@@ -51,13 +51,17 @@ pub fn read(source: [u8], year: Int) -> Ledger {
   // A session takes a minute at least. Refusing more keeps the sums far from overflowing.
   most = ledger.year * 366 * 24 * 60
   for name, tally in ledger.tallies {
-    counts = [tally.popular.had, tally.popular.lost, tally.ordinary.had, tally.ordinary.lost]
-    if counts.any(count => count > most) or tally.by_time.any((_, count) => count > most) {
-      fail Mistake.impossible_count(name)
-    }
+    if has_count_above(tally, most) { fail Mistake.impossible_count(name) }
   }
 
   ledger
+}
+
+fn has_count_above(tally: Tally, most: Int) -> Bool {
+  counts = [tally.popular.had, tally.popular.lost, tally.ordinary.had, tally.ordinary.lost]
+  counts.any(count => count > most)
+    or tally.by_time.any((_, count) => count > most)
+    or (tally.missed is some(missed) and missed.by_time.any((_, count) => count > most))
 }
 
 // No count is above one session for every minute since the year 1.
@@ -66,7 +70,10 @@ pub spec fn is_possible(ledger: Ledger) -> Bool {
   every _, tally in ledger.tallies {
     max(tally.popular.had, tally.popular.lost) <= minutes
       and max(tally.ordinary.had, tally.ordinary.lost) <= minutes
-      and every _, count in tally.by_time { count <= minutes }
+      and (every _, count in tally.by_time { count <= minutes })
+      and if tally.missed is some(missed) {
+        every _, count in missed.by_time { count <= minutes }
+      }
   }
 }
 
@@ -107,6 +114,7 @@ pub spec fn is_zero(tally: Tally) -> Bool {
     and tally.ordinary == zero
     and tally.latest is none
     and tally.by_time.is_empty()
+    and tally.missed is none
 }
 
 fn opening_tally(carried: Map<Text, Tally>, household: Household) -> Tally {

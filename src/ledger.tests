@@ -33,6 +33,7 @@ test "a count that would overflow is refused" {
     `{"ordinary":{"had":72057594037927936}}`,
     `{"ordinary":{"lost":72057594037927936}}`,
     `{"by_time":{"monday 17:00-21:00":72057594037927936}}`,
+    `{"missed":{"latest":"2027-12-27","by_time":{"monday 17:00-21:00":72057594037927936}}}`,
   )
   expect read_tally(tally) fails Mistake.impossible_count(_)
 }

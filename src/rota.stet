@@ -15,7 +15,11 @@ pub data Tally {
   ordinary: Count = Count {},
   latest: time.Date? = none,         // The day of its latest session.
   by_time: Map<Text, Size> = Map(),  // How often it has had each weekly time.
+  missed: Missed? = none,            // It's none once everything has been made up.
 }
+
+// When the sessions were that a household has lost since it was last owed nothing.
+pub data Missed { latest: time.Date, by_time: Map<Text, Size> }
 
 pub Tally is Json
 
@@ -118,22 +122,28 @@ fn standing(had: Int, owed: Int, session: Session) -> Standing {
   }
 }
 
+// Returns the day of the household's latest session, and how often it has had this one's weekly
+// time. As in `standing`, its lost sessions count too while the room is closed.
+fn Tally.history_for(self, session: Session) -> (time.Date?, Int) {
+  repeats: Int = @by_time.get(weekly_time(session)) else 0
+  if session.closed_for is none { return (@latest, repeats) }
+  missed = @missed else return (@latest, repeats)
+  latest = if @latest is some(date) and date > missed.latest { date } else { missed.latest }
+  (latest, repeats + (missed.by_time.get(weekly_time(session)) else 0))
+}
+
 fn place(tally: Tally, session: Session) -> Place {
   (popular, ordinary) = (tally.popular, tally.ordinary)
-  repeats = tally.by_time.get(weekly_time(session)) else 0
+  (latest, repeats) = tally.history_for(session)
   Place {
     popular: if session.is_popular {
       standing(popular.had, popular.owed(), session)
     } else {
       standing(0, 0, session)
     },
-    has_one_that_day: tally.latest == session.day.date,
+    has_one_that_day: latest == session.day.date,
     overall: standing(popular.had + ordinary.had, popular.owed() + ordinary.owed(), session),
-    waiting_since: if tally.latest is some(date) {
-      date.day_number() + repeats
-    } else {
-      Int.min_value()
-    },
+    waiting_since: if latest is some(date) { date.day_number() + repeats } else { Int.min_value() },
   }
 }
 
@@ -142,11 +152,8 @@ fn weekly_time(session: Session) -> Text { "{session.day.weekday.name} {session.
 fn record(edit tallies: [Tally], entry: Entry) {
   match entry.outcome {
     :given(who) => tallies[who].add_session(entry.session)
-    :made_up(who) => {
-      tallies[who].add_session(entry.session)
-      tallies[who].count_for(entry.session).made_up += 1
-    }
-    :lost(who) => tallies[who].count_for(entry.session).lost += 1
+    :made_up(who) => tallies[who].make_up(entry.session)
+    :lost(who) => tallies[who].lose(entry.session)
     :unclaimed => {}
   }
 }
@@ -155,6 +162,20 @@ fn Tally.add_session(edit self, session: Session) {
   @count_for(session).had += 1
   @latest = session.day.date
   @by_time.get_or_insert(weekly_time(session), 0) += 1
+}
+
+fn Tally.make_up(edit self, session: Session) {
+  @add_session(session)
+  @count_for(session).made_up += 1
+  if @popular.owed() == 0 and @ordinary.owed() == 0 { @missed = none }
+}
+
+fn Tally.lose(edit self, session: Session) {
+  @count_for(session).lost += 1
+  var missed = @missed.take() else Missed { latest: session.day.date, by_time: Map() }
+  missed.latest = session.day.date
+  missed.by_time.get_or_insert(weekly_time(session), 0) += 1
+  @missed = missed
 }
 
 // Returns the household that may use the room.

@@ -41,10 +41,10 @@ test "the household that loses a session gets the next one" {
   expect letters(building_file(`{"hours":"07:00-10:00"}`, named("ABC"), closure), 5) == "AbB+CA"
 }
 
-// By Thursday each has had one turn, and B and C have waited longer than A for a real session.
+// B and C have had none, so they go before A's session is made up.
 test "a long closure is shared, and all of it is made up" {
   closure = `{"dates":"2027-01-05..2027-01-08","reason":"Leak"}`
-  expect letters(building_file(evenings, named("ABC"), closure), 10) == "AbcbcB+C+B+C+A"
+  expect letters(building_file(evenings, named("ABC"), closure), 10) == "AbcabB+C+A+B+C"
 }
 
 test "a closure of several days takes each session from the household whose turn it was" {
