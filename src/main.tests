@@ -116,6 +116,22 @@ test "a newcomer starts from zero with a warning, unless it starts like a neighb
   })
 }
 
+// The first spelling is an A and a separate ring, which looks just like Å.
+test "a household keeps its tally when its name is typed another way" with scenarios {
+  with_tool(() => {
+    write_file("in", building_file(evenings, named("ÅBC")))
+    _ = run_command("in 2027 --save a")
+
+    retyped = each("A\u{30a}", "å", "Å ")
+    write_file("in", building_file(evenings, `{"name":"` + retyped + `"},` + named("BC")))
+    second = run_command("in 2028 --carry a --save b")
+    expect second.stderr == "" and second.stdout.contains(" 122        122    244 ")
+
+    write_file("in", building_file(evenings, named("ÅBC")))
+    expect run_command("in 2029 --carry b").stdout.contains("Å             244        122    366 ")
+  })
+}
+
 // A caretaker keeps this file for a year, so a later version has to go on from it as it stands.
 test "a saved file keeps its format, down to the names of the weekly times" with scenarios {
   with_tool(() => {
