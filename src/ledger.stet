@@ -1,5 +1,6 @@
 // The tallies that one year hands to the next.
 import json { Json }
+import unicode
 import ./almanac { Year }
 import ./building { Household }
 import ./rota { Count, Tally }
@@ -85,9 +86,9 @@ pub proof fn reads_back(saved: Ledger) {
 // Returns the tally that each household starts the year with.
 pub fn opening(carried: Map<Text, Tally>, households: [Household]) -> List<Tally> {
   claim fails == any household in households {
-    not carried.has(household.name)
+    not has_tally(household.name, carried)
       and household.starts_like is some(other)
-      and not carried.has(other)
+      and not has_tally(other, carried)
   }
 
   claim if succeeds {
@@ -102,9 +103,21 @@ pub fn opening(carried: Map<Text, Tally>, households: [Household]) -> List<Tally
 
 // A household's own tally comes first, then that of the one that it starts like, and then zero.
 pub spec fn opens_with(tally: Tally, household: Household, carried: Map<Text, Tally>) -> Bool {
-  if carried.has(household.name) { return identical(carried.get(household.name), tally) }
-  if household.starts_like is some(other) { return identical(carried.get(other), tally) }
+  if has_tally(household.name, carried) { return is_tally_of(tally, household.name, carried) }
+  if household.starts_like is some(other) { return is_tally_of(tally, other, carried) }
   is_zero(tally)
+}
+
+// Names that one building couldn't have side by side are the same name.
+pub spec fn is_same_name(a: Str, b: Str) -> Bool { unicode.name_key(a) == unicode.name_key(b) }
+
+pub spec fn has_tally(name: Str, carried: Map<Text, Tally>) -> Bool {
+  any spelling, _ in carried { is_same_name(spelling, name) }
+}
+
+pub spec fn is_tally_of(tally: Tally, name: Str, carried: Map<Text, Tally>) -> Bool {
+  if carried.has(name) { return identical(carried.get(name), tally) }
+  any spelling, own in carried { is_same_name(spelling, name) and identical(own, tally) }
 }
 
 // This is spelled out, since `Tally {}` would follow a slip in the defaults.
@@ -124,6 +137,8 @@ fn opening_tally(carried: Map<Text, Tally>, household: Household) -> Tally {
 }
 
 pub fn starts_from_zero(carried: Map<Text, Tally>, household: Household) -> Bool {
+  claim result == (not has_tally(household.name, carried) and household.starts_like is none)
+
   not carried.has(household.name) and household.starts_like is none
 }
 
@@ -137,8 +152,15 @@ pub fn updated(
   proved require building.have_different_names(households)
   claim every who, household in households { identical(result.get(household.name), closing[who]) }
   claim every name: Text {
-    households.any(household => household.name == name)
+    households.any(household => is_same_name(household.name, name))
       or identical(result.get(name), carried.get(name))
+  }
+
+  // No old tally is left under another spelling, where a later year could find it.
+  claim every name: Text {
+    if result.has(name) and households.any(household => is_same_name(household.name, name)) {
+      households.any(household => household.name == name)
+    }
   }
 
   var tallies = copy carried
