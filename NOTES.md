@@ -36,8 +36,9 @@
 - If several closures touch a session, the chart gives the reason of the one that's listed first.
 - There is no limit on how many sessions a household gets in a day or a week.
 - Sessions can't overlap or pass midnight, though one may end at 24:00. Times are clock times.
-- Two households' names must differ in more than case. A name must be spelled exactly as in the
-  carried tallies to find its tally. The tally of a household that has left is kept.
+- A tally is saved under this year's spelling of the name. If the carried file has several
+  spellings, the exact one counts, or else the last, and the others are dropped.
+- The tally of a household that has left is kept.
 - `starts_like` copies the whole tally, and is ignored without `--carry` or once the household has
   a tally of its own. It can name a household that has left, but not another newcomer.
 - `--carry` only takes the tallies of the year before. Without it, everybody starts from zero.

@@ -39,6 +39,8 @@ stay as they were. The exit code is 1 for a problem with a file, and 2 for a wro
 - A session is daily unless it has `days`.
 - A closure, or an item of `never`, has any of `dates`, `weeks` (`odd` or `even`), `days` and
   `hours`. It rules out each session that matches all of its parts, even for a minute.
+- Two names are the same if they differ only in case, in spaces at either end, or in whether a
+  letter such as Å was typed as one character or two.
 - Tallies are carried by name. Give a new or renamed household `"starts_like": "Berg"` to start it
   from Berg's tally. Otherwise it starts from zero, and comes first until it has caught up.
 

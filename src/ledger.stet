@@ -131,18 +131,30 @@ pub spec fn is_zero(tally: Tally) -> Bool {
 }
 
 fn opening_tally(carried: Map<Text, Tally>, household: Household) -> Tally {
-  if carried.get(household.name) is some(own) { return own }
+  if find_tally(carried, household.name) is some(own) { return own }
   other = household.starts_like else return Tally {}
-  carried.get(other) else fail Mistake.nobody_to_start_like(household.name, other)
+  find_tally(carried, other) else fail Mistake.nobody_to_start_like(household.name, other)
+}
+
+// If a file has several spellings of a name, the exact one comes first, and then the last one.
+fn find_tally(carried: Map<Text, Tally>, name: Str) -> Tally? {
+  claim (result is not none) == has_tally(name, carried)
+  claim if result is some(tally) { is_tally_of(tally, name, carried) }
+
+  if carried.get(name) is some(exact) { return exact }
+  key = unicode.name_key(name)
+  spelling = try carried.keys().last_where(spelling => unicode.name_key(spelling) == key)
+  carried.get(spelling)
 }
 
 pub fn starts_from_zero(carried: Map<Text, Tally>, household: Household) -> Bool {
   claim result == (not has_tally(household.name, carried) and household.starts_like is none)
 
-  not carried.has(household.name) and household.starts_like is none
+  find_tally(carried, household.name) is none and household.starts_like is none
 }
 
-// Returns the carried tallies, with those of the year's households brought up to date.
+// Returns the carried tallies, with those of the year's households brought up to date and under
+// the year's spelling of their names.
 pub fn updated(
   carried: Map<Text, Tally>,
   households: [Household],
@@ -163,7 +175,10 @@ pub fn updated(
     }
   }
 
+  names = households.map(household => "{household.name}")
+  keys = names.map(name => unicode.name_key(name))
   var tallies = copy carried
+  tallies.retain((name, _) => names.has(name) or not keys.has(unicode.name_key(name)))
   for who, household in households { tallies[household.name] = closing[who] }
   tallies
 }

@@ -13,6 +13,14 @@ test "tallies follow the name, and outlast a year away" {
     == "Gone 5, Ek 9, New 3"
 }
 
+test "of several spellings the exact one counts, or else the last, and only this year's is kept" {
+  carried: Map<Text, Tally> = Map.of_pairs([("Ek", with_evenings(5)), ("ek", with_evenings(7))])
+  expect opening(carried, [Household { name: "Ek" }]) == [with_evenings(5)]
+  expect opening(carried, [Household { name: "EK" }]) == [with_evenings(7)]
+  expect opening(carried, [Household { name: "New", starts_like: "EK" }]) == [with_evenings(7)]
+  expect updated(carried, [Household { name: "EK" }], [with_evenings(9)]).keys() == ["EK"]
+}
+
 test "only the year that's asked for is read" {
   text = Ledger { year: 2027, tallies: Map() }.to_text()
   expect read(text, 2027) succeeds
