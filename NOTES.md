@@ -5,10 +5,27 @@
   spec says that the one that has had the fewest gets it, and that tallies carry exactly, so it
   does. That happens after a long absence, after dropping a wish that ruled out evenings, and to a
   newcomer. For a newcomer, the command warns, and the caretaker can start it from another
-  household's tally instead of from zero.
+  household's tally instead of from zero. There is no warning, and `starts_like` doesn't help, when
+  a household comes back or a newcomer has the name of one that left. Nor is there one for starting
+  like a household that left years ago. After a year away, one of three households got 243 of 365
+  evenings. The alternative is to start such a household level with the others.
+- **Should the chart on the door stand when something changes during the year?** The command
+  doesn't know what was printed, and deals the whole year again. The alternative is to save the
+  chart, and change only what has to change.
+  - A new closure moves most later sessions. Closing an evening can move that same morning's.
+  - The new chart can name another loser than the household that had the session on the old one.
+    That happens if only a part of each day is closed, if somebody was still owed a session, or if
+    another closure falls inside the new one.
+  - Adding or removing a household, or a wish without dates, changes past months and their tallies.
+- **Should `--save` replace tallies that were dealt from another start?** It replaces any of the
+  same year. So a second run that forgets `--carry` saves tallies without the earlier years, and
+  doesn't warn. Running it again with `--carry` mends that. The alternative is to refuse.
 - **Is a lost session made up with an extra one?** Every open session is dealt, so there is none to
   spare. The household that lost it is first in line among its equals, and the building as a whole
   shares the shortfall.
+- **Should popular times also rotate for a household that only takes odd or even weeks?** It has had
+  the fewest when its week begins, so it gets the week's first one. In example/linden.json, nearly
+  all of Berg's are on Mondays. Spreading them would break the rule that the fewest goes first.
 - **Is "a year" the calendar year?** It is taken to be 1 January to 31 December, with ISO week
   numbers. So 1 January 2027 is in week 53, and week 1 follows as a second odd week.
 
@@ -39,6 +56,8 @@
 - A tally is saved under this year's spelling of the name. If the carried file has several
   spellings, the exact one counts, or else the last, and the others are dropped.
 - The tally of a household that has left is kept.
+- Names that differ in a space in the middle, or in an invisible character, are different names,
+  even if they look alike on the chart.
 - `starts_like` copies the whole tally, and is ignored without `--carry` or once the household has
   a tally of its own. It can name a household that has left, but not another newcomer.
 - `--carry` only takes the tallies of the year before. Without it, everybody starts from zero.

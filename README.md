@@ -17,8 +17,11 @@ In the chart, `*` marks a popular session and `+` one that makes up for a loss:
           Fri  8  Nyström +            Virtanen           Åberg
           Sat  9  Andersson            Lindqvist * +      Berg
 
-If a closure turns up during the year, add it and run the same command again. The days before it
-stay as they were. The exit code is 1 for a problem with a file, and 2 for a wrong command line.
+If a closure turns up during the year, add it and run the same command again, with the same
+`--carry`. The days before it stay as they were. Its first day, from the morning on, and the rest
+of the year are dealt anew, so put up the new chart.
+
+The exit code is 1 for a problem with a file, and 2 for a wrong command line.
 
 ## The building file
 
@@ -67,7 +70,8 @@ src/promises.stet states the first four in a resident's terms.
   every minute since the year 1. So a household opens the next year with exactly the tally that it
   closed with. The tallies of those that have left are kept.
 - A building file that parses is accepted exactly when it has sessions that don't overlap and
-  households whose names look different. None of its sessions, closures or wishes is dropped.
+  households of which no two have the same name. None of its sessions, closures or wishes is
+  dropped.
 - The command deals once, from the files and the year that it was given. It hands that same result
   to the chart and to `--save`, and prints no chart unless saving succeeded.
 
@@ -82,6 +86,8 @@ src/promises.stet states the first four in a resident's terms.
 - Parsing the command line and the building file: its keys and defaults, and hours and dates.
 - Which household loses a closed session, who gets an ordinary one, and how other ties are broken.
   src/rota.tests compares these with a plain model.
+- That whole closed days are lost by those who had them on the chart, if nobody was owed a session
+  and no other closure falls among them.
 - Turning the result into the printed chart and tallies. test/audit.py checks printed charts
   against the rules, over three years, with households that move, and for one of 300 households.
 - The warning about a newcomer that starts from zero.

@@ -138,10 +138,10 @@ spec fn is_valid(file: File) -> Bool {
   file.sessions.size > 0
     and file.households.size > 0
     and are_apart(file.sessions)
-    and look_different(file.households)
+    and have_different_keys(file.households)
 }
 
-spec fn look_different(households: [Household]) -> Bool {
+spec fn have_different_keys(households: [Household]) -> Bool {
   every later in 0..households.size {
     every earlier in 0..later {
       unicode.name_key(households[earlier].name) != unicode.name_key(households[later].name)
@@ -161,10 +161,10 @@ fn check_slots(slots: [Slot]) {
   }
 }
 
-// Names that differ only in case or spacing would look like one household on the door.
+// Names that differ only in case, or in spaces at the ends, would look like one on the door.
 fn check_names(households: [Household]) {
   claim if succeeds { have_different_names(households) }
-  claim succeeds == look_different(households)
+  claim succeeds == have_different_keys(households)
 
   var seen = Set<Text>()
   for at, household in households {
