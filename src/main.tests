@@ -85,6 +85,22 @@ test "saving only replaces the same year's tallies" with scenarios {
   })
 }
 
+test "a run that forgets --carry doesn't replace tallies that were carried" with scenarios {
+  with_tool(() => {
+    _ = run_command("in 2027 --save a")
+    write_file("in", building_file(evenings, named("BC")))
+    carried = run_command("in 2028 --carry a --save b")
+    expect carried.stdout.contains("B             122        183    305 ")
+
+    before = read_file("b")
+    expect run_command("in 2028 --save b") == refusal(
+      "won't replace b, which was dealt with --carry: "
+        + "give --carry, or remove the file to start afresh"
+    )
+    expect read_file("b") == before
+  })
+}
+
 test "whatever fails, the saved tallies are the old ones or the new ones" with scenarios {
   with_tool(() => {
     write_file("a", `{"year":2027,"tallies":{}}`)
