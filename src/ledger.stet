@@ -6,7 +6,11 @@ import ./building { Household }
 import ./rota { Count, Tally }
 
 // The tallies at the end of a year, by household. Those of households that have left are kept.
-pub data Ledger { year: Year, tallies: Map<Text, Tally> }
+pub data Ledger {
+  year: Year,
+  is_carried: Bool = false,  // The year was dealt with --carry. Older files don't say.
+  tallies: Map<Text, Tally>,
+}
 
 pub Ledger is Json { is_saved = true }
 

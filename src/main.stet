@@ -3,6 +3,7 @@
 // Deals a year of laundry sessions, and prints the door chart and each household's tally.
 import cli
 import io
+import json
 import ./almanac
 import ./building { Building }
 import ./chart
@@ -21,6 +22,8 @@ data Options {
 Options is cli.Cli { building as "BUILDING", year as "YEAR" }
 
 type Failure { message: LogLine }
+
+claim never uses files except [files.read, save]
 
 fn read_building(file: cli.File) -> Building {
   claim if succeeds {
@@ -82,6 +85,13 @@ fn warn_of_newcomer(name: Str) {
 // or the building file.
 fn save(path: Path, tallies: Ledger) {
   io.update(path, existing => {
+    claim if succeeds { json.spells(result, tallies) }
+    claim if succeeds and existing is some(bytes) and not bytes.is_empty() {
+      json.decode_strict<Ledger>(bytes) returns replaced
+        and replaced.year == tallies.year
+        and (tallies.is_carried or not replaced.is_carried)
+    }
+
     if existing is some(bytes) and not bytes.is_empty() {
       _ = ledger.read(bytes, tallies.year) catch _ {
         fail Failure { message: "won't replace {path}, which isn't the tallies of {tallies.year}" }
@@ -123,6 +133,7 @@ fn run(options: Options) {
   claim before save(_, saved) {
     any rota.deal(_, households, _) returned dealt {
       saved.year == options.year
+        and saved.is_carried == (options.carry is not none)
         and last read_start returned start
         and identical(saved.tallies, ledger.updated(start.carried, households, dealt.closing))
     }
@@ -151,7 +162,7 @@ fn run(options: Options) {
   // This comes first, so that no chart goes on the door without its tallies.
   if options.save is some(file) {
     tallies = ledger.updated(carried, house.households, dealt.closing)
-    save(file.path(), Ledger { year: options.year, tallies })
+    save(file.path(), Ledger { year: options.year, is_carried: options.carry is not none, tallies })
   }
 
   report = [

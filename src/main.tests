@@ -101,6 +101,47 @@ test "a run that forgets --carry doesn't replace tallies that were carried" with
   })
 }
 
+// The last was saved by a version that didn't record how it was dealt.
+type Existing = dealt_afresh | carried | carried_from_nobody | carried_over_afresh | unrecorded
+
+test "a year's tallies are replaced unless they were carried and the new ones aren't"
+    with scenarios {
+  with_tool(() => {
+    write_file("a", `{"year":2027,"tallies":{"A":{"popular":{"had":9}}}}`)
+    write_file("nobody", `{"year":2027,"tallies":{}}`)
+    existing = each(Existing.all)
+    match existing {
+      :dealt_afresh => _ = run_command("in 2028 --save b")
+      :carried => _ = run_command("in 2028 --carry a --save b")
+      :carried_from_nobody => _ = run_command("in 2028 --carry nobody --save b")
+      :carried_over_afresh => {
+        _ = run_command("in 2028 --save b")
+        _ = run_command("in 2028 --carry a --save b")
+      }
+      :unrecorded => write_file("b", `{"year":2028,"tallies":{"A":{"popular":{"had":305}}}}`)
+    }
+
+    // This is a correction, so that what it saves differs from what's there.
+    write_file("in", building_file(evenings, named("AB")))
+    command = each("in 2028", "in 2028 --carry a")
+    before = read_file("b")
+    result = run_command("{command} --save b")
+    if command.contains("--carry") or existing is :dealt_afresh | :unrecorded {
+      expect result == run_command("{command} --save new") and result.exit_code == 0
+      expect read_file("b") == read_file("new") and read_file("b") != before
+    } else {
+      expect result.exit_code == 1 and result.stdout == "" and read_file("b") == before
+    }
+  })
+}
+
+test "a run that forgets --carry can't slip past one that's saving" with scenarios {
+  with_tool(() => {
+    _ = run_command("in 2027 --save a")
+    check_concurrent("in 2028 --save b", "in 2028 --carry a --save b")
+  })
+}
+
 test "whatever fails, the saved tallies are the old ones or the new ones" with scenarios {
   with_tool(() => {
     write_file("a", `{"year":2027,"tallies":{}}`)
@@ -161,7 +202,8 @@ test "a saved file keeps its format, down to the names of the weekly times" with
     )
     expect run_command("in 2028 --carry a --save b").exit_code == 0
     expect read_file("b")
-      == `{"year":2028,"tallies":{"A":{"popular":{"had":61,"lost":4,"made_up":3},`
+      == `{"year":2028,"is_carried":true,`
+        + `"tallies":{"A":{"popular":{"had":61,"lost":4,"made_up":3},`
         + `"ordinary":{"had":5,"lost":1,"made_up":0},"latest":"2028-12-18",`
         + `"by_time":{"monday 17:00-21:00":61},`
         + `"missed":{"latest":"2028-12-25","by_time":{"monday 17:00-21:00":1}}}}}`
