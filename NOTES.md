@@ -17,9 +17,6 @@
     That happens if only a part of each day is closed, if somebody was still owed a session, or if
     another closure falls inside the new one.
   - Adding or removing a household, or a wish without dates, changes past months and their tallies.
-- **Should `--save` replace tallies that were dealt from another start?** It replaces any of the
-  same year. So a second run that forgets `--carry` saves tallies without the earlier years, and
-  doesn't warn. Running it again with `--carry` mends that. The alternative is to refuse.
 - **Is a lost session made up with an extra one?** Every open session is dealt, so there is none to
   spare. The household that lost it is first in line among its equals, and the building as a whole
   shares the shortfall.
@@ -40,6 +37,7 @@
 6. My tally is exactly what I brought forward plus what the chart gives me, and next year starts
    from it.
 7. Odd and even weeks are the ones in a Swedish calendar, also when week 1 follows week 53.
+8. Leaving out `--carry` never destroys tallies that are known to have been carried.
 
 ## Other rules
 - A day's popular sessions are dealt before its ordinary ones, and each kind in order of time.
@@ -63,3 +61,4 @@
 - `--carry` only takes the tallies of the year before. Without it, everybody starts from zero.
 - `--save` only replaces an empty file or the same year's tallies. If saving fails, no chart is
   printed.
+- A run with `--carry` replaces any tallies of its year, whichever file they were carried from.

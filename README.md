@@ -21,6 +21,9 @@ If a closure turns up during the year, add it and run the same command again, wi
 `--carry`. The days before it stay as they were. Its first day, from the morning on, and the rest
 of the year are dealt anew, so put up the new chart.
 
+Tallies that were dealt with `--carry` are only replaced by a run with `--carry`. Without it, the
+run is refused and the file stays as it was. To start afresh, remove the file.
+
 The exit code is 1 for a problem with a file, and 2 for a wrong command line.
 
 ## The building file
@@ -74,6 +77,8 @@ src/promises.stet states the first four in a resident's terms.
   dropped.
 - The command deals once, from the files and the year that it was given. It hands that same result
   to the chart and to `--save`, and prints no chart unless saving succeeded.
+- `--save` records whether `--carry` was given. It only replaces an empty file or the same year's
+  tallies, and never carried ones in a run without `--carry`. Nothing else writes a file.
 
 ## What's checked on every run
 
@@ -91,5 +96,5 @@ src/promises.stet states the first four in a resident's terms.
 - Turning the result into the printed chart and tallies. test/audit.py checks printed charts
   against the rules, over three years, with households that move, and for one of 300 households.
 - The warning about a newcomer that starts from zero.
-- Writing the saved file: its format, what it may replace, and that a crash or a second run leaves
-  the old tallies or the new ones, and never a part.
+- Writing the saved file: its format, that it does replace what it may, and that a crash or a second
+  run leaves the old tallies or the new ones, and never a part.

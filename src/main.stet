@@ -81,8 +81,8 @@ fn warn_of_newcomer(name: Str) {
   Log.line("laundry-rota: to start it level with another household, set its starts_like")
 }
 
-// A year may be dealt again, but a slip on the command line mustn't destroy another year's tallies
-// or the building file.
+// A year may be dealt again, but a slip on the command line mustn't destroy another year's tallies,
+// the earlier years that were carried into this one, or the building file.
 fn save(path: Path, tallies: Ledger) {
   io.update(path, existing => {
     claim if succeeds { json.spells(result, tallies) }
@@ -93,8 +93,13 @@ fn save(path: Path, tallies: Ledger) {
     }
 
     if existing is some(bytes) and not bytes.is_empty() {
-      _ = ledger.read(bytes, tallies.year) catch _ {
+      saved = ledger.read(bytes, tallies.year) catch _ {
         fail Failure { message: "won't replace {path}, which isn't the tallies of {tallies.year}" }
+      }
+
+      if saved.is_carried and not tallies.is_carried {
+        advice: LogLine = "give --carry, or remove the file to start afresh"
+        fail Failure { message: "won't replace {path}, which was dealt with --carry: {advice}" }
       }
     }
 
