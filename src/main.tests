@@ -173,6 +173,51 @@ test "a newcomer starts from zero with a warning, unless it starts like a neighb
   })
 }
 
+// A is there in 2027 and gone in 2028. The file b then has A at 122, B at 305 and C at 304.
+fn after_a_year_away(scene: fn()) {
+  with_tool(() => {
+    _ = run_command("in 2027 --save a")
+    write_file("in", building_file(evenings, named("BC")))
+    expect run_command("in 2028 --carry a --save b").stderr == ""
+    scene()
+  })
+}
+
+fn old_tally_warning(name: Str) -> Text {
+  "laundry-rota: {name} opens with the old tally of a household that wasn't here last year\n"
+    + "laundry-rota: to start it level, set its starts_like to a household that was\n"
+}
+
+test "a household that comes back opens with its old tally, and a warning" with scenarios {
+  after_a_year_away(() => {
+    write_file("in", building_file(evenings, named("ABC")))
+    back = run_command("in 2029 --carry b")
+    expect back.exit_code == 0 and back.stderr == old_tally_warning("A")
+    expect back.stdout.contains("A             122        243    365 ")
+  })
+}
+
+test "a newcomer that starts like one that left long ago gets a warning" with scenarios {
+  after_a_year_away(() => {
+    write_file("in", building_file(evenings, named("BC") + `,{"name":"D","starts_like":"A"}`))
+    new = run_command("in 2029 --carry b")
+    expect new.exit_code == 0 and new.stderr == old_tally_warning("D")
+    expect new.stdout.contains("D             122        243    365 ")
+  })
+}
+
+test "a household that comes back can start like a neighbor, and then goes on" with scenarios {
+  after_a_year_away(() => {
+    write_file("in", building_file(evenings, `{"name":"A","starts_like":"B"},` + named("BC")))
+    level = run_command("in 2029 --carry b --save c")
+    expect level.stderr == "" and level.stdout.contains("A             305        122    427 ")
+    expect level.stdout.contains("B             305        121    426 ")
+
+    next = run_command("in 2030 --carry c")
+    expect next.stderr == "" and next.stdout.contains("A             427        121    548 ")
+  })
+}
+
 // The first spelling is an A and a separate ring, which looks just like Å.
 test "a household keeps its tally when its name is typed another way" with scenarios {
   with_tool(() => {
