@@ -109,6 +109,9 @@ def audit(building, years, households_by_year=None):
             assert not any(cells.values()), (date, cells)
         audit_tallies(report, building, before, counts)
 
+    for year in years:
+        os.remove(f"{year}.json")  # The next building starts afresh.
+
 
 def random_when(years):
     first = datetime.date(random.choice(years), 1, 1) + datetime.timedelta(random.choice([-5, random.randrange(365)]))
