@@ -141,7 +141,7 @@ spec fn is_valid(file: File) -> Bool {
     and have_different_keys(file.households)
 }
 
-spec fn have_different_keys(households: [Household]) -> Bool {
+pub spec fn have_different_keys(households: [Household]) -> Bool {
   every later in 0..households.size {
     every earlier in 0..later {
       unicode.name_key(households[earlier].name) != unicode.name_key(households[later].name)

@@ -10,6 +10,7 @@ pub data Ledger {
   year: Year,
   is_carried: Bool = false,  // The year was dealt with --carry. Older files don't say.
   tallies: Map<Text, Tally>,
+  absent: List<Text> = [],  // Who has a tally but wasn't in the building. Older files don't say.
 }
 
 pub Ledger is Json { is_saved = true }
@@ -88,11 +89,11 @@ pub proof fn reads_back(saved: Ledger) {
 }
 
 // Returns the tally that each household starts the year with.
-pub fn opening(carried: Map<Text, Tally>, households: [Household]) -> List<Tally> {
+pub fn opening(carried: Ledger, households: [Household]) -> List<Tally> {
   claim fails == any household in households {
-    not has_tally(household.name, carried)
+    not stays(household, carried)
       and household.starts_like is some(other)
-      and not has_tally(other, carried)
+      and not has_tally(other, carried.tallies)
   }
 
   claim if succeeds {
@@ -101,15 +102,30 @@ pub fn opening(carried: Map<Text, Tally>, households: [Household]) -> List<Tally
   }
 
   var tallies = List<Tally>()
-  for household in households { tallies.push(opening_tally(carried, household)) }
+  for household in households { tallies.push(opening_tally(carried.tallies, household)) }
   tallies
 }
 
-// A household's own tally comes first, then that of the one that it starts like, and then zero.
-pub spec fn opens_with(tally: Tally, household: Household, carried: Map<Text, Tally>) -> Bool {
-  if has_tally(household.name, carried) { return is_tally_of(tally, household.name, carried) }
-  if household.starts_like is some(other) { return is_tally_of(tally, other, carried) }
-  is_zero(tally)
+// A household that stays keeps its tally. Any other takes that of the one that it starts like, or
+// else its own old one, or else zero.
+pub spec fn opens_with(tally: Tally, household: Household, carried: Ledger) -> Bool {
+  (own, tallies) = (household.name, carried.tallies)
+  if stays(household, carried) { return is_tally_of(tally, own, tallies) }
+  if household.starts_like is some(other) { return is_tally_of(tally, other, tallies) }
+  if is_old(own, carried) { is_tally_of(tally, own, tallies) } else { is_zero(tally) }
+}
+
+spec fn stays(household: Household, carried: Ledger) -> Bool {
+  has_tally(household.name, carried.tallies) and not is_old(household.name, carried)
+}
+
+// A tally is old if its household wasn't in the building when the ledger's year was dealt.
+spec fn is_old(name: Str, ledger: Ledger) -> Bool {
+  has_tally(name, ledger.tallies) and any absentee in ledger.absent { is_same_name(absentee, name) }
+}
+
+pub spec fn is_up_to_date(tally: Tally, carried: Ledger) -> Bool {
+  any name, own in carried.tallies { identical(own, tally) and not is_old(name, carried) }
 }
 
 // Names that one building couldn't have side by side are the same name.
@@ -157,6 +173,22 @@ pub fn starts_from_zero(carried: Map<Text, Tally>, household: Household) -> Bool
   find_tally(carried, household.name) is none and household.starts_like is none
 }
 
+// Returns what a year hands to the next.
+pub fn closed(year: Year, carried: Ledger?, households: [Household], closing: [Tally]) -> Ledger {
+  require closing.size == households.size
+  proved require building.have_different_names(households)
+  claim result.year == year and result.is_carried == (carried is not none)
+  claim identical(result.tallies, updated(carried?.tallies else Map(), households, closing))
+  claim every name: Text {
+    is_listed = any household in households { is_same_name(household.name, name) }
+    is_old(name, result) == (has_tally(name, result.tallies) and not is_listed)
+  }
+
+  tallies = updated(carried?.tallies else Map(), households, closing)
+  absent = tallies.keys().filter(name => not households.any(household => household.name == name))
+  Ledger { year, is_carried: carried is not none, tallies, absent }
+}
+
 // Returns the carried tallies, with those of the year's households brought up to date and under
 // the year's spelling of their names.
 pub fn updated(
@@ -172,7 +204,7 @@ pub fn updated(
       or identical(result.get(name), carried.get(name))
   }
 
-  // No old tally is left under another spelling, where a later year could find it.
+  // No tally is left under another spelling, where a later year could find it.
   claim every name: Text {
     if result.has(name) and households.any(household => is_same_name(household.name, name)) {
       households.any(household => household.name == name)
@@ -188,7 +220,30 @@ pub fn updated(
 }
 
 // Whatever was carried, next year opens with exactly what this year closed with.
-pub proof fn carries_exactly(carried: Map<Text, Tally>, households: [Household], closing: [Tally]) {
+pub proof fn carries_exactly(
+  year: Year,
+  carried: Ledger?,
+  households: [Household],
+  closing: [Tally],
+) {
   require closing.size == households.size, building.have_different_names(households)
-  claim opening(updated(carried, households, closing), households) == closing
+  claim opening(closed(year, carried, households, closing), households) == closing
+}
+
+// That holds for a household that stays, whoever else comes and goes, and whatever it starts like.
+pub proof fn staying_keeps_the_tally(
+  year: Year,
+  carried: Ledger?,
+  households: [Household],
+  closing: [Tally],
+  me: Int,
+  next_households: [Household],
+  next_me: Int,
+) {
+  require closing.size == households.size, building.have_different_keys(households)
+  require 0 <= me < households.size, 0 <= next_me < next_households.size
+  require is_same_name(households[me].name, next_households[next_me].name)
+  claim if opening(closed(year, carried, households, closing), next_households) returns tallies {
+    identical(tallies[next_me], closing[me])
+  }
 }

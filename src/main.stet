@@ -36,44 +36,58 @@ fn read_building(file: cli.File) -> Building {
   building.read(source) catch e { fail Failure { message: "{file}: {e}" } }
 }
 
-// The tallies that were carried, by name, and the one that each household starts with.
-data Start { carried: Map<Text, Tally>, opening: List<Tally> }
+// The tallies that were carried, if any, and the one that each household starts with.
+data Start { carried: Ledger?, opening: List<Tally> }
 
 fn read_start(carry: cli.File?, house: Building, year: almanac.Year) -> Start {
   claim if succeeds { result.opening.size == house.households.size }
   claim if succeeds and carry is none {
-    result.carried.is_empty() and every tally in result.opening { ledger.is_zero(tally) }
+    result.carried is none and every tally in result.opening { ledger.is_zero(tally) }
   }
 
   claim if succeeds and carry is some(file) {
     any io.read(path, _) returned source {
       path == file.path()
         and ledger.read(source, year - 1) returns saved
-        and identical(result.carried, saved.tallies)
+        and identical(result.carried, saved)
     }
   }
 
-  claim if succeeds and carry is not none {
+  claim if succeeds and result.carried is some(carried) {
     every who, household in house.households {
-      ledger.opens_with(result.opening[who], household, result.carried)
+      ledger.opens_with(result.opening[who], household, carried)
+    }
+  }
+
+  // Nobody opens with an old tally unless the caretaker is warned.
+  claim if succeeds and result.carried is some(carried) {
+    every who, household in house.households {
+      ledger.is_zero(result.opening[who])
+        or ledger.is_up_to_date(result.opening[who], carried)
+        or warn_of_old_tally(household.name) called
     }
   }
 
   file = carry
-    else return Start { carried: Map(), opening: List.filled(house.households.size, Tally {}) }
+    else return Start { carried: none, opening: List.filled(house.households.size, Tally {}) }
   source = io.read(file.path()) catch e { fail Failure { message: "{e}" } }
-  start = {
-    carried = ledger.read(source, year - 1).tallies
-    Start { carried, opening: ledger.opening(carried, house.households) }
-  } catch e {
+  carried = ledger.read(source, year - 1) catch e { fail Failure { message: "{file}: {e}" } }
+  opening = ledger.opening(carried, house.households) catch e {
     fail Failure { message: "{file}: {e}" }
   }
 
   for household in house.households {
-    if ledger.starts_from_zero(start.carried, household) { warn_of_newcomer(household.name) }
+    if ledger.starts_from_zero(carried.tallies, household) { warn_of_newcomer(household.name) }
   }
 
-  start
+  Start { carried, opening }
+}
+
+fn warn_of_old_tally(name: Str) {
+  Log.line(
+    "laundry-rota: {name} opens with the old tally of a household that wasn't here last year"
+  )
+  Log.line("laundry-rota: to start it level, set its starts_like to a household that was")
 }
 
 fn warn_of_newcomer(name: Str) {
@@ -140,7 +154,7 @@ fn run(options: Options) {
       saved.year == options.year
         and saved.is_carried == (options.carry is not none)
         and last read_start returned start
-        and identical(saved.tallies, ledger.updated(start.carried, households, dealt.closing))
+        and identical(saved, ledger.closed(options.year, start.carried, households, dealt.closing))
     }
   }
 
@@ -166,8 +180,7 @@ fn run(options: Options) {
 
   // This comes first, so that no chart goes on the door without its tallies.
   if options.save is some(file) {
-    tallies = ledger.updated(carried, house.households, dealt.closing)
-    save(file.path(), Ledger { year: options.year, is_carried: options.carry is not none, tallies })
+    save(file.path(), ledger.closed(options.year, carried, house.households, dealt.closing))
   }
 
   report = [

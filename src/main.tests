@@ -251,7 +251,7 @@ test "a saved file keeps its format, down to the names of the weekly times" with
         + `"tallies":{"A":{"popular":{"had":61,"lost":4,"made_up":3},`
         + `"ordinary":{"had":5,"lost":1,"made_up":0},"latest":"2028-12-18",`
         + `"by_time":{"monday 17:00-21:00":61},`
-        + `"missed":{"latest":"2028-12-25","by_time":{"monday 17:00-21:00":1}}}}}`
+        + `"missed":{"latest":"2028-12-25","by_time":{"monday 17:00-21:00":1}}}},"absent":[]}`
   })
 }
 

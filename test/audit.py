@@ -79,29 +79,50 @@ def audit_tallies(report, building, before, after):
             assert row.split() == [household["name"], *map(str, numbers)], row
 
 
-def start_newcomers(building, known, counts):
-    """Gives each household that isn't known yet the counts of the one that it starts like, if any."""
+def copy_of(counts):
+    return collections.defaultdict(collections.Counter, {key: count.copy() for key, count in counts.items()})
+
+
+def move_in(building, known, last_year, counts):
+    """Starts those that weren't there last year, and returns those that the caretaker must be warned of."""
+    carried, from_zero, from_old = copy_of(counts), set(), set()
     for household in building["households"]:
-        if household["name"] not in known and "starts_like" in household:
-            for is_popular in [True, False]:
-                counts[household["name"], is_popular] = counts[household["starts_like"], is_popular].copy()
-    known.update(household["name"] for household in building["households"])
+        name = household["name"]
+        if name in last_year:
+            continue
+        like = household.get("starts_like", name)
+        for is_popular in [True, False]:
+            counts[name, is_popular] = carried[like, is_popular].copy()
+        if like not in last_year:
+            (from_old if like in known else from_zero).add(name)
+    return from_zero, from_old
+
+
+def audit_warnings(errors, from_zero, from_old):
+    warned = re.findall(r"laundry-rota: (\S+) (has no tally|opens with the old tally).*\n.*starts_like.*\n", errors)
+    expected = [(name, "has no tally") for name in from_zero] + [(name, "opens with the old tally") for name in from_old]
+    assert sorted((name.strip('"'), why) for name, why in warned) == sorted(expected), (expected, errors)
+    assert len(errors.splitlines()) == 2 * len(expected), errors
 
 
 def audit(building, years, households_by_year=None):
-    counts, known, carry = collections.defaultdict(collections.Counter), set(), []
+    counts, known, last_year, carry = collections.defaultdict(collections.Counter), set(), set(), []
     for year in years:
         if households_by_year:
             building["households"] = households_by_year[year]
-        start_newcomers(building, known, counts)
+        from_zero, from_old = move_in(building, known, last_year, counts) if carry else (set(), set())
+        last_year = {household["name"] for household in building["households"]}
+        known |= last_year
         random.shuffle(building["households"])  # A tally has to follow the name.
         with open("building.json", "w") as file:
             json.dump(building, file)
         command = [os.environ["PROGRAM"], "building.json", str(year), *carry, "--save", f"{year}.json"]
-        report = subprocess.run(command, check=True, stdout=subprocess.PIPE, encoding="utf-8").stdout
+        result = subprocess.run(command, capture_output=True, encoding="utf-8")
+        assert result.returncode == 0, result.stderr
+        audit_warnings(result.stderr, from_zero, from_old)
         carry = ["--carry", f"{year}.json"]
 
-        before = collections.defaultdict(collections.Counter, {key: count.copy() for key, count in counts.items()})
+        report, before = result.stdout, copy_of(counts)
         for date, cells in read_chart(report, year):
             for session in building["sessions"]:
                 if WEEKDAYS[date.weekday()] in session["days"]:
@@ -143,6 +164,18 @@ def random_building(household_count, session_length, years):
     return {"name": "Linden", "sessions": sessions, "closures": closures, "households": households}
 
 
+def random_moves(households, years):
+    """Any household may be away in any year, and start like any that has been there, or like itself."""
+    moves, known = {}, []
+    for year in years:
+        moves[year] = [dict(household) for household in random.sample(households, random.randint(1, 4))]
+        for household in moves[year]:
+            if known and random.random() < 0.5:
+                household["starts_like"] = random.choice(known)
+        known += [household["name"] for household in moves[year]]
+    return moves
+
+
 random.seed(1)
 for size in [1, 2, 3, 5, 7, 12, 20, 30]:
     three_years = [2026, 2027, 2028]  # 2026 has 53 weeks, and 2028 is a leap year.
@@ -157,3 +190,10 @@ berg, chen, dahl = {"name": "Berg", "weeks": "odd"}, {"name": "Chen"}, {"name": 
 ek, farah = {"name": "Ek", "starts_like": "Berg"}, {"name": "Farah", "starts_like": "Chen"}
 moves = {2026: [berg, chen], 2027: [chen, dahl, ek, farah], 2028: [berg, chen, dahl, ek, farah]}
 audit(random_building(0, 4, three_years), three_years, moves)
+
+# Six households come and go for twelve years. The room closes every week, so some leave while they're owed.
+for _ in range(4):
+    years = range(2026, 2038)
+    building = random_building(6, 6, years)
+    building["closures"].append({"days": ["friday"], "reason": "Cleaning"})
+    audit(building, years, random_moves(building["households"], years))
