@@ -5,10 +5,7 @@
   spec says that the one that has had the fewest gets it, and that tallies carry exactly, so it
   does. That happens after a long absence, after dropping a wish that ruled out evenings, and to a
   newcomer. For a newcomer, the command warns, and the caretaker can start it from another
-  household's tally instead of from zero. There is no warning, and `starts_like` doesn't help, when
-  a household comes back or a newcomer has the name of one that left. Nor is there one for starting
-  like a household that left years ago. After a year away, one of three households got 243 of 365
-  evenings. The alternative is to start such a household level with the others.
+  household's tally instead of from zero. So it can for a household that comes back.
 - **Should the chart on the door stand when something changes during the year?** The command
   doesn't know what was printed, and deals the whole year again. The alternative is to save the
   chart, and change only what has to change.
@@ -33,11 +30,12 @@
    have taken it.
 4. No open session stands empty if some household could take it.
 5. A session that I lose to a closure isn't counted as one that I had, and I'm owed it until it
-   has been made up.
-6. My tally is exactly what I brought forward plus what the chart gives me, and next year starts
-   from it.
+   has been made up, unless I'm away for a year and then start like another household.
+6. My tally is exactly what I brought forward plus what the chart gives me. If I stay, next year
+   starts from exactly that.
 7. Odd and even weeks are the ones in a Swedish calendar, also when week 1 follows week 53.
 8. Leaving out `--carry` never destroys tallies that are known to have been carried.
+9. Nobody opens a year with an old tally unless the caretaker is warned.
 
 ## Other rules
 - A day's popular sessions are dealt before its ordinary ones, and each kind in order of time.
@@ -56,8 +54,9 @@
 - The tally of a household that has left is kept.
 - Names that differ in a space in the middle, or in an invisible character, are different names,
   even if they look alike on the chart.
-- `starts_like` copies the whole tally, and is ignored without `--carry` or once the household has
-  a tally of its own. It can name a household that has left, but not another newcomer.
+- `starts_like` copies the whole tally as it was carried, and is ignored without `--carry`. It can
+  name a household that has left, but not another newcomer. If it names one that's coming back, or
+  the household itself, that gives the old tally, with the warning.
 - `--carry` only takes the tallies of the year before. Without it, everybody starts from zero.
 - `--save` only replaces an empty file or the same year's tallies. If saving fails, no chart is
   printed.

@@ -49,6 +49,18 @@ The exit code is 1 for a problem with a file, and 2 for a wrong command line.
   letter such as Å was typed as one character or two.
 - Tallies are carried by name. Give a new or renamed household `"starts_like": "Berg"` to start it
   from Berg's tally. Otherwise it starts from zero, and comes first until it has caught up.
+- A carried tally is *old* if its household wasn't in the building file when the year before was
+  dealt. A household that comes back, or a new one of the same name, opens with that tally.
+  `starts_like` replaces it, including what it was owed. You're warned of each household that opens
+  with an old tally, its own or another's.
+- A household that was there the year before keeps its own tally, whatever its `starts_like` says.
+
+## Tallies that an earlier version saved
+
+They still open, but a file without `is_carried` and `absent` can't tell how it was dealt or who was
+there. It counts as dealt without `--carry`, so any run of its year replaces it. None of its tallies
+counts as old, so a household that comes back gets no warning, and its `starts_like` is ignored. To
+mend both, deal that year again with the same files, `--carry` and `--save`.
 
 ## What's proved
 
@@ -66,12 +78,16 @@ src/promises.stet states the first four in a resident's terms.
 - A closed session is lost by a household that could have taken it, if there is one, and isn't
   counted as had. The household's next session of that kind makes it up.
 - Each closing count is the opening one plus the sessions that were dealt, lost and made up.
-- A household opens the year with its own carried tally, or else with that of the household that it
-  starts like, or else from zero. If it should start like one that has no tally, the run is
-  refused. Without `--carry`, everybody opens from zero.
+- A household that was there the year before opens with its own carried tally. Any other opens with
+  that of the household that it starts like, or else with its old one, or else from zero. If it
+  should start like one that has no tally, the run is refused. Without `--carry`, everybody opens
+  from zero.
+- The saved tallies that count as old are exactly those of households that weren't in the building
+  file. Each household that opens with one gets a warning.
 - Saved tallies are accepted and read back as they were, unless a count is above one session for
-  every minute since the year 1. So a household opens the next year with exactly the tally that it
-  closed with. The tallies of those that have left are kept.
+  every minute since the year 1. So a household that stays opens the next year with exactly the
+  tally that it closed with, whoever else comes and goes. The tallies of those that have left are
+  kept.
 - A building file that parses is accepted exactly when it has sessions that don't overlap and
   households of which no two have the same name. None of its sessions, closures or wishes is
   dropped.
@@ -94,7 +110,8 @@ src/promises.stet states the first four in a resident's terms.
 - That whole closed days are lost by those who had them on the chart, if nobody was owed a session
   and no other closure falls among them.
 - Turning the result into the printed chart and tallies. test/audit.py checks printed charts
-  against the rules, over three years, with households that move, and for one of 300 households.
-- The warning about a newcomer that starts from zero.
+  against the rules, for up to twelve years with households that move, and for 300 households.
+- The warning about a newcomer that starts from zero, the printing of both warnings, and that
+  nobody else gets one.
 - Writing the saved file: its format, that it does replace what it may, and that a crash or a second
   run leaves the old tallies or the new ones, and never a part.

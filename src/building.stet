@@ -25,7 +25,7 @@ pub data Household {
   name: Label,
   weeks: Weeks? = none,
   never: List<When> = [],
-  starts_like: Label? = none,  // Until it has a tally of its own, it copies this household's.
+  starts_like: Label? = none,  // If it wasn't there last year, it copies this household's tally.
 }
 
 data File {

@@ -102,7 +102,7 @@ pub fn opening(carried: Ledger, households: [Household]) -> List<Tally> {
   }
 
   var tallies = List<Tally>()
-  for household in households { tallies.push(opening_tally(carried.tallies, household)) }
+  for household in households { tallies.push(opening_tally(carried, household)) }
   tallies
 }
 
@@ -150,10 +150,29 @@ pub spec fn is_zero(tally: Tally) -> Bool {
     and tally.missed is none
 }
 
-fn opening_tally(carried: Map<Text, Tally>, household: Household) -> Tally {
-  if find_tally(carried, household.name) is some(own) { return own }
-  other = household.starts_like else return Tally {}
-  find_tally(carried, other) else fail Mistake.nobody_to_start_like(household.name, other)
+fn opening_tally(carried: Ledger, household: Household) -> Tally {
+  name = tally_name(carried, household)
+  if find_tally(carried.tallies, name) is some(tally) { return tally }
+  if household.starts_like is some(other) {
+    fail Mistake.nobody_to_start_like(household.name, other)
+  }
+
+  Tally {}
+}
+
+// Returns the name whose tally the household opens with. There may be no such tally.
+fn tally_name(carried: Ledger, household: Household) -> Text {
+  own = household.name
+  other = household.starts_like else return own
+  if find_tally(carried.tallies, own) is none or has_old_tally(carried, own) { other } else { own }
+}
+
+fn has_old_tally(carried: Ledger, name: Str) -> Bool {
+  claim result == is_old(name, carried)
+
+  key = unicode.name_key(name)
+  carried.absent.any(absentee => unicode.name_key(absentee) == key)
+    and find_tally(carried.tallies, name) is not none
 }
 
 // If a file has several spellings of a name, the exact one comes first, and then the last one.
@@ -171,6 +190,14 @@ pub fn starts_from_zero(carried: Map<Text, Tally>, household: Household) -> Bool
   claim result == (not has_tally(household.name, carried) and household.starts_like is none)
 
   find_tally(carried, household.name) is none and household.starts_like is none
+}
+
+pub fn starts_from_old_tally(carried: Ledger, household: Household) -> Bool {
+  claim result
+    == (not stays(household, carried)
+      and is_old(household.starts_like else household.name, carried))
+
+  has_old_tally(carried, tally_name(carried, household))
 }
 
 // Returns what a year hands to the next.

@@ -71,6 +71,30 @@ test "starting like a household copies all of its tally, even if it has left" {
   expect opening(ledger_of(Map.of_pairs([("Gone", gone)])), households) == [gone]
 }
 
+test "starts_like replaces an old tally, and what it was owed, however the names are typed" {
+  owed = Tally { popular: Count { had: 5, lost: 2 } }
+  tallies: Map<Text, Tally> =
+    Map.of_pairs([("Gone", owed), ("Left", with_evenings(3)), ("Ek", with_evenings(7))])
+  carried = closed(2028, ledger_of(tallies), [Household { name: "Ek" }], [with_evenings(9)])
+  name = each("Gone", "GONE ")
+  back = [
+    Household { name },
+    Household { name, starts_like: "ek" },
+    Household { name, starts_like: "left" },
+    Household { name, starts_like: "gone" },
+  ]
+  expect opening(carried, back) == [owed, with_evenings(9), with_evenings(3), owed]
+  expect back.map(household => starts_from_old_tally(carried, household))
+    == [true, false, true, true]
+  expect opening(carried, [
+    Household { name, starts_like: "Nobody" },
+  ]) fails Mistake.nobody_to_start_like(_, "Nobody")
+
+  staying = Household { name: "EK", starts_like: each("Gone", "Nobody") }
+  expect opening(carried, [staying]) == [with_evenings(9)]
+  expect not starts_from_old_tally(carried, staying)
+}
+
 test "a newcomer can't start like itself, or like another newcomer" {
   other = each("New", "Newer")
   households = [Household { name: "Newer" }, Household { name: "New", starts_like: other }]

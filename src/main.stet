@@ -59,7 +59,15 @@ fn read_start(carry: cli.File?, house: Building, year: almanac.Year) -> Start {
     }
   }
 
-  // Nobody opens with an old tally unless the caretaker is warned.
+  claim if succeeds and result.carried is some(carried) {
+    every household in house.households {
+      if ledger.starts_from_old_tally(carried, household) {
+        warn_of_old_tally(household.name) called
+      }
+    }
+  }
+
+  // However the tally was chosen, nobody opens with an old one unless the caretaker is warned.
   claim if succeeds and result.carried is some(carried) {
     every who, household in house.households {
       ledger.is_zero(result.opening[who])
@@ -78,6 +86,7 @@ fn read_start(carry: cli.File?, house: Building, year: almanac.Year) -> Start {
 
   for household in house.households {
     if ledger.starts_from_zero(carried.tallies, household) { warn_of_newcomer(household.name) }
+    if ledger.starts_from_old_tally(carried, household) { warn_of_old_tally(household.name) }
   }
 
   Start { carried, opening }

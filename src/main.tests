@@ -218,6 +218,20 @@ test "a household that comes back can start like a neighbor, and then goes on" w
   })
 }
 
+test "a file that doesn't say who was away has no old tallies, but the next one does"
+    with scenarios {
+  with_tool(() => {
+    write_file("a", `{"year":2027,"tallies":{"A":{"popular":{"had":1}},"B":{"popular":{"had":9}}}}`)
+    write_file("in", building_file(evenings, named("B")))
+    _ = run_command("in 2028 --carry a --save b")
+
+    write_file("in", building_file(evenings, `{"name":"A","starts_like":"B"}`))
+    unknown = run_command("in 2028 --carry a")
+    expect unknown.stderr == "" and unknown.stdout.contains("A               1        366    367 ")
+    expect run_command("in 2029 --carry b").stdout.contains("A             375        365    740 ")
+  })
+}
+
 // The first spelling is an A and a separate ring, which looks just like Å.
 test "a household keeps its tally when its name is typed another way" with scenarios {
   with_tool(() => {
