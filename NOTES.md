@@ -1,27 +1,7 @@
 # Notes
 
 ## Open questions about the spec
-- **Should a household that is far behind get every popular session until it has caught up?** The
-  spec says that the one that has had the fewest gets it, and that tallies carry exactly, so it
-  does. That happens after a long absence, after dropping a wish that ruled out evenings, and to a
-  newcomer. For a newcomer, the command warns, and the caretaker can start it from another
-  household's tally instead of from zero. So it can for a household that comes back.
-- **Should the chart on the door stand when something changes during the year?** The command
-  doesn't know what was printed, and deals the whole year again. The alternative is to save the
-  chart, and change only what has to change.
-  - A new closure moves most later sessions. Closing an evening can move that same morning's.
-  - The new chart can name another loser than the household that had the session on the old one.
-    That happens if only a part of each day is closed, if somebody was still owed a session, or if
-    another closure falls inside the new one.
-  - Adding or removing a household, or a wish without dates, changes past months and their tallies.
-- **Is a lost session made up with an extra one?** Every open session is dealt, so there is none to
-  spare. The household that lost it is first in line among its equals, and the building as a whole
-  shares the shortfall.
-- **Should popular times also rotate for a household that only takes odd or even weeks?** It has had
-  the fewest when its week begins, so it gets the week's first one. In example/linden.json, nearly
-  all of Berg's are on Mondays. Spreading them would break the rule that the fewest goes first.
-- **Is "a year" the calendar year?** It is taken to be 1 January to 31 December, with ISO week
-  numbers. So 1 January 2027 is in week 53, and week 1 follows as a second odd week.
+None.
 
 ## Rules that must always hold
 1. Nobody else has the laundry room during my session.
@@ -38,6 +18,17 @@
 9. Nobody opens a year with an old tally unless the caretaker is warned.
 
 ## Other rules
+- A year is the calendar year, with ISO week numbers. So 1 January 2027 is in week 53.
+- The household that has had the fewest goes first, even if it's so far behind that it gets every
+  popular session for months, and even if an odd-week household so gets mostly Mondays.
+- A make-up is a place in line, and no extra session. The household that lost one is first among
+  its equals, and the building as a whole shares the shortfall.
+- A run deals the whole year from its files, and doesn't keep a chart that's already on the door.
+  - A new closure moves most later sessions. Closing an evening can move that same morning's.
+  - The new chart can name another loser than the household that had the session on the old one.
+    That happens if only a part of each day is closed, if somebody was still owed a session, or if
+    another closure falls inside the new one.
+  - Adding or removing a household, or a wish without dates, changes past months and their tallies.
 - A day's popular sessions are dealt before its ordinary ones, and each kind in order of time.
 - Ordinary sessions, and popular ones that are still tied, go first to a household with no session
   that day, then to the one with the fewest sessions in all, then to the one that's owed most.
