@@ -107,6 +107,9 @@ fn warn_of_newcomer(name: Str) {
 // A year may be dealt again, but a slip on the command line mustn't destroy another year's tallies,
 // the earlier years that were carried into this one, or the building file.
 fn save(path: Path, tallies: Ledger) {
+  claim never uses files except [io.update]
+  claim io.update.calls.size <= 1
+
   io.update(path, existing => {
     claim if succeeds { json.spells(result, tallies) }
     claim if succeeds and existing is some(bytes) and not bytes.is_empty() {
