@@ -200,6 +200,11 @@ pub fn starts_from_old_tally(carried: Ledger, household: Household) -> Bool {
   has_old_tally(carried, tally_name(carried, household))
 }
 
+pub proof fn no_old_tally_is_missed(carried: Ledger, household: Household, tally: Tally) {
+  require opens_with(tally, household, carried)
+  claim is_zero(tally) or is_up_to_date(tally, carried) or starts_from_old_tally(carried, household)
+}
+
 // Returns what a year hands to the next.
 pub fn closed(year: Year, carried: Ledger?, households: [Household], closing: [Tally]) -> Ledger {
   require closing.size == households.size

@@ -84,7 +84,8 @@ fn read_start(carry: cli.File?, house: Building, year: almanac.Year) -> Start {
     fail Failure { message: "{file}: {e}" }
   }
 
-  for household in house.households {
+  for who, household in house.households {
+    proof ledger.no_old_tally_is_missed(carried, household, opening[who])
     if ledger.starts_from_zero(carried.tallies, household) { warn_of_newcomer(household.name) }
     if ledger.starts_from_old_tally(carried, household) { warn_of_old_tally(household.name) }
   }
