@@ -1,21 +1,28 @@
 # Notes
 
 ## Open questions about the spec
-None.
+- Rule 5 used to say "away for a year". With amendments, a household can move out and be back
+  sooner, and the ticket has its `starts_like` replace its tally then too, with what it was owed.
+  Should a short absence keep what's owed? For now it doesn't, unless `starts_like` is left out.
 
 ## Rules that must always hold
 1. Nobody else has the laundry room during my session.
 2. I never get a session that I ruled out, or one when the room is closed.
 3. A popular session never goes to a neighbor who has had more of them than I have, if I could
-   have taken it.
-4. No open session stands empty if some household could take it.
+   have taken it. This isn't applied again to a session that an amendment keeps.
+4. No open session stands empty if some household could take it, unless an amendment keeps it so.
 5. A session that I lose to a closure isn't counted as one that I had, and I'm owed it until it
-   has been made up, unless I'm away for a year and then start like another household.
-6. My tally is exactly what I brought forward plus what the chart gives me. If I stay, next year
-   starts from exactly that.
+   has been made up, unless I move out, and start like another household when I come back.
+6. My tally is exactly my "Before" plus what the chart gives me, amended or not. If I stay, next
+   year starts from exactly that.
 7. Odd and even weeks are the ones in a Swedish calendar, also when week 1 follows week 53.
 8. Leaving out `--carry` never destroys tallies that are known to have been carried.
 9. Nobody opens a year with an old tally unless the caretaker is warned.
+10. Amending never gives my session on or before its date to anybody else, and if it's closed, I'm
+    the one who is owed it.
+11. Amending a freshly dealt chart with an unchanged building file changes no session and no tally,
+    whatever the date is.
+12. A run without `--amend` never replaces an amended file.
 
 ## Other rules
 - A year is the calendar year, with ISO week numbers. So 1 January 2027 is in week 53.
@@ -23,7 +30,7 @@ None.
   popular session for months, and even if an odd-week household so gets mostly Mondays.
 - A make-up is a place in line, and no extra session. The household that lost one is first among
   its equals, and the building as a whole shares the shortfall.
-- A run deals the whole year from its files, and doesn't keep a chart that's already on the door.
+- A run without `--amend` deals the whole year, and doesn't keep a chart that's already on the door.
   - A new closure moves most later sessions. Closing an evening can move that same morning's.
   - The new chart can name another loser than the household that had the session on the old one.
     That happens if only a part of each day is closed, if somebody was still owed a session, or if
@@ -45,10 +52,21 @@ None.
 - The tally of a household that has left is kept.
 - Names that differ in a space in the middle, or in an invisible character, are different names,
   even if they look alike on the chart.
-- `starts_like` copies the whole tally as it was carried, and is ignored without `--carry`. It can
-  name a household that has left, but not another newcomer. If it names one that's coming back, or
-  the household itself, that gives the old tally, with the warning.
+- `starts_like` copies the whole tally as it was carried, and is ignored without `--carry` or
+  `--amend`. It can name a household that has left, but not another newcomer. If it names one that's
+  coming back, or the household itself, that gives the old tally, with the warning.
 - `--carry` only takes the tallies of the year before. Without it, everybody starts from zero.
 - `--save` only replaces an empty file or the same year's tallies. If saving fails, no chart is
   printed.
-- A run with `--carry` replaces any tallies of its year, whichever file they were carried from.
+- A run with `--carry` replaces any tallies of its year that weren't amended, whichever file they
+  were carried from.
+- An amendment replaces any tallies of its year, amended or not, but carried ones only if its own
+  were carried. It's refused if it saves to the file that it amends, and that has changed meanwhile.
+- A kept session that's closed is lost by its holder even if the holder now rules it out.
+- A household that's no longer listed has no wishes. If it's listed again in the same year, it goes
+  on from its own tally.
+- A household that isn't on the saved chart is new, even if it was there the year before. So a
+  `starts_like` that names one on the chart comes before its own carried tally.
+- Sessions are compared with the saved chart's day by day, however the building file groups them.
+- A saved file is too damaged to amend if its chart doesn't add up to its tallies, as after an edit
+  by hand. It can still be carried.
