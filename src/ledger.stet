@@ -15,6 +15,11 @@ pub data Ledger {
 
 pub Ledger is Json { is_saved = true }
 
+// The part of a ledger that the next year opens from.
+pub data Carried { tallies: Map<Text, Tally> = Map(), absent: List<Text> = [] }
+
+pub fn Ledger.carried(self) -> Carried { Carried { tallies: @tallies, absent: @absent } }
+
 pub type Mistake =
   | wrong_year(found: Int, needed: Int)
   | impossible_count(Text)
@@ -89,7 +94,7 @@ pub proof fn reads_back(saved: Ledger) {
 }
 
 // Returns the tally that each household starts the year with.
-pub fn opening(carried: Ledger, households: [Household]) -> List<Tally> {
+pub fn opening(carried: Carried, households: [Household]) -> List<Tally> {
   claim fails == any household in households {
     not stays(household, carried)
       and household.starts_like is some(other)
@@ -108,23 +113,24 @@ pub fn opening(carried: Ledger, households: [Household]) -> List<Tally> {
 
 // A household that stays keeps its tally. Any other takes that of the one that it starts like, or
 // else its own old one, or else zero.
-pub spec fn opens_with(tally: Tally, household: Household, carried: Ledger) -> Bool {
+pub spec fn opens_with(tally: Tally, household: Household, carried: Carried) -> Bool {
   (own, tallies) = (household.name, carried.tallies)
   if stays(household, carried) { return is_tally_of(tally, own, tallies) }
   if household.starts_like is some(other) { return is_tally_of(tally, other, tallies) }
   if is_old(own, carried) { is_tally_of(tally, own, tallies) } else { is_zero(tally) }
 }
 
-spec fn stays(household: Household, carried: Ledger) -> Bool {
+spec fn stays(household: Household, carried: Carried) -> Bool {
   has_tally(household.name, carried.tallies) and not is_old(household.name, carried)
 }
 
 // A tally is old if its household wasn't in the building when the ledger's year was dealt.
-spec fn is_old(name: Str, ledger: Ledger) -> Bool {
-  has_tally(name, ledger.tallies) and any absentee in ledger.absent { is_same_name(absentee, name) }
+spec fn is_old(name: Str, carried: Carried) -> Bool {
+  has_tally(name, carried.tallies)
+    and any absentee in carried.absent { is_same_name(absentee, name) }
 }
 
-pub spec fn is_up_to_date(tally: Tally, carried: Ledger) -> Bool {
+pub spec fn is_up_to_date(tally: Tally, carried: Carried) -> Bool {
   any name, own in carried.tallies { identical(own, tally) and not is_old(name, carried) }
 }
 
@@ -150,7 +156,7 @@ pub spec fn is_zero(tally: Tally) -> Bool {
     and tally.missed is none
 }
 
-fn opening_tally(carried: Ledger, household: Household) -> Tally {
+fn opening_tally(carried: Carried, household: Household) -> Tally {
   name = tally_name(carried, household)
   if find_tally(carried.tallies, name) is some(tally) { return tally }
   if household.starts_like is some(other) {
@@ -161,13 +167,13 @@ fn opening_tally(carried: Ledger, household: Household) -> Tally {
 }
 
 // Returns the name whose tally the household opens with. There may be no such tally.
-fn tally_name(carried: Ledger, household: Household) -> Text {
+fn tally_name(carried: Carried, household: Household) -> Text {
   own = household.name
   other = household.starts_like else return own
   if find_tally(carried.tallies, own) is none or has_old_tally(carried, own) { other } else { own }
 }
 
-fn has_old_tally(carried: Ledger, name: Str) -> Bool {
+fn has_old_tally(carried: Carried, name: Str) -> Bool {
   claim result == is_old(name, carried)
 
   key = unicode.name_key(name)
@@ -192,7 +198,7 @@ pub fn starts_from_zero(carried: Map<Text, Tally>, household: Household) -> Bool
   find_tally(carried, household.name) is none and household.starts_like is none
 }
 
-pub fn starts_from_old_tally(carried: Ledger, household: Household) -> Bool {
+pub fn starts_from_old_tally(carried: Carried, household: Household) -> Bool {
   claim result
     == (not stays(household, carried)
       and is_old(household.starts_like else household.name, carried))
@@ -200,25 +206,24 @@ pub fn starts_from_old_tally(carried: Ledger, household: Household) -> Bool {
   has_old_tally(carried, tally_name(carried, household))
 }
 
-pub proof fn no_old_tally_is_missed(carried: Ledger, household: Household, tally: Tally) {
+pub proof fn no_old_tally_is_missed(carried: Carried, household: Household, tally: Tally) {
   require opens_with(tally, household, carried)
   claim is_zero(tally) or is_up_to_date(tally, carried) or starts_from_old_tally(carried, household)
 }
 
 // Returns what a year hands to the next.
-pub fn closed(year: Year, carried: Ledger?, households: [Household], closing: [Tally]) -> Ledger {
+pub fn closed(carried: Carried, households: [Household], closing: [Tally]) -> Carried {
   require closing.size == households.size
   proved require building.have_different_names(households)
-  claim result.year == year and result.is_carried == (carried is not none)
-  claim identical(result.tallies, updated(carried?.tallies else Map(), households, closing))
+  claim identical(result.tallies, updated(carried.tallies, households, closing))
   claim every name: Text {
     is_listed = any household in households { is_same_name(household.name, name) }
     is_old(name, result) == (has_tally(name, result.tallies) and not is_listed)
   }
 
-  tallies = updated(carried?.tallies else Map(), households, closing)
+  tallies = updated(carried.tallies, households, closing)
   absent = tallies.keys().filter(name => not households.any(household => household.name == name))
-  Ledger { year, is_carried: carried is not none, tallies, absent }
+  Carried { tallies, absent }
 }
 
 // Returns the carried tallies, with those of the year's households brought up to date and under
@@ -252,20 +257,14 @@ pub fn updated(
 }
 
 // Whatever was carried, next year opens with exactly what this year closed with.
-pub proof fn carries_exactly(
-  year: Year,
-  carried: Ledger?,
-  households: [Household],
-  closing: [Tally],
-) {
+pub proof fn carries_exactly(carried: Carried, households: [Household], closing: [Tally]) {
   require closing.size == households.size, building.have_different_names(households)
-  claim opening(closed(year, carried, households, closing), households) == closing
+  claim opening(closed(carried, households, closing), households) == closing
 }
 
 // That holds for a household that stays, whoever else comes and goes, and whatever it starts like.
 pub proof fn staying_keeps_the_tally(
-  year: Year,
-  carried: Ledger?,
+  carried: Carried,
   households: [Household],
   closing: [Tally],
   me: Int,
@@ -275,7 +274,7 @@ pub proof fn staying_keeps_the_tally(
   require closing.size == households.size, building.have_different_keys(households)
   require 0 <= me < households.size, 0 <= next_me < next_households.size
   require is_same_name(households[me].name, next_households[next_me].name)
-  claim if opening(closed(year, carried, households, closing), next_households) returns tallies {
+  claim if opening(closed(carried, households, closing), next_households) returns tallies {
     identical(tallies[next_me], closing[me])
   }
 }

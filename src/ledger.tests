@@ -3,12 +3,12 @@ import ./timetable
 
 fn with_evenings(had: Size) -> Tally { Tally { popular: Count { had } } }
 
-fn ledger_of(tallies: Map<Text, Tally>) -> Ledger { Ledger { year: 2027, tallies } }
+fn carried_of(tallies: Map<Text, Tally>) -> Carried { Carried { tallies } }
 
 test "tallies follow the name, and outlast a year away" {
   households = [Household { name: "Ek" }, Household { name: "New" }]
   carried: Map<Text, Tally> = Map.of_pairs([("Gone", with_evenings(5)), ("Ek", with_evenings(7))])
-  expect opening(ledger_of(carried), households) == [with_evenings(7), with_evenings(0)]
+  expect opening(carried_of(carried), households) == [with_evenings(7), with_evenings(0)]
 
   after = updated(carried, households, [with_evenings(9), with_evenings(3)])
   expect after.map((name, tally) => "{name} {tally.popular.had}").join(", ")
@@ -17,9 +17,9 @@ test "tallies follow the name, and outlast a year away" {
 
 test "of several spellings the exact one counts, or else the last, and only this year's is kept" {
   carried: Map<Text, Tally> = Map.of_pairs([("Ek", with_evenings(5)), ("ek", with_evenings(7))])
-  expect opening(ledger_of(carried), [Household { name: "Ek" }]) == [with_evenings(5)]
-  expect opening(ledger_of(carried), [Household { name: "EK" }]) == [with_evenings(7)]
-  expect opening(ledger_of(carried), [Household { name: "New", starts_like: "EK" }])
+  expect opening(carried_of(carried), [Household { name: "Ek" }]) == [with_evenings(5)]
+  expect opening(carried_of(carried), [Household { name: "EK" }]) == [with_evenings(7)]
+  expect opening(carried_of(carried), [Household { name: "New", starts_like: "EK" }])
     == [with_evenings(7)]
   expect updated(carried, [Household { name: "EK" }], [with_evenings(9)]).keys() == ["EK"]
 }
@@ -52,11 +52,11 @@ test "a count that would overflow is refused" {
 test "a newcomer can start like another household, until it has a tally of its own" {
   households = [Household { name: "New", starts_like: "Ek" }]
   var carried: Map<Text, Tally> = Map.of_pairs([("Berg", with_evenings(5))])
-  expect opening(ledger_of(carried), households) fails Mistake.nobody_to_start_like("New", "Ek")
+  expect opening(carried_of(carried), households) fails Mistake.nobody_to_start_like("New", "Ek")
   carried["Ek"] = with_evenings(7)
-  expect opening(ledger_of(carried), households) == [with_evenings(7)]
+  expect opening(carried_of(carried), households) == [with_evenings(7)]
   carried["New"] = with_evenings(30)
-  expect opening(ledger_of(carried), households) == [with_evenings(30)]
+  expect opening(carried_of(carried), households) == [with_evenings(30)]
 }
 
 test "starting like a household copies all of its tally, even if it has left" {
@@ -68,14 +68,14 @@ test "starting like a household copies all of its tally, even if it has left" {
   }
 
   households = [Household { name: "New", starts_like: "Gone" }]
-  expect opening(ledger_of(Map.of_pairs([("Gone", gone)])), households) == [gone]
+  expect opening(carried_of(Map.of_pairs([("Gone", gone)])), households) == [gone]
 }
 
 test "starts_like replaces an old tally, and what it was owed, however the names are typed" {
   owed = Tally { popular: Count { had: 5, lost: 2 } }
   tallies: Map<Text, Tally> =
     Map.of_pairs([("Gone", owed), ("Left", with_evenings(3)), ("Ek", with_evenings(7))])
-  carried = closed(2028, ledger_of(tallies), [Household { name: "Ek" }], [with_evenings(9)])
+  carried = closed(carried_of(tallies), [Household { name: "Ek" }], [with_evenings(9)])
   name = each("Gone", "GONE ")
   back = [
     Household { name },
@@ -98,7 +98,7 @@ test "starts_like replaces an old tally, and what it was owed, however the names
 test "a newcomer can't start like itself, or like another newcomer" {
   other = each("New", "Newer")
   households = [Household { name: "Newer" }, Household { name: "New", starts_like: other }]
-  expect opening(ledger_of(Map()), households) fails Mistake.nobody_to_start_like("New", _)
+  expect opening(carried_of(Map()), households) fails Mistake.nobody_to_start_like("New", _)
 }
 
 fn deal_days(house: building.Building, days: [almanac.Day], tallies: [Tally]) -> rota.Rota {
@@ -133,11 +133,12 @@ test "saving and carrying at New Year deals the same as going straight on" (
   closure = `{"reason":"Leak","dates":"` + "2026-12-{closed_from}..{closed_until}" + `"}`
   house = building.read(building_file(four_a_day, households.join(","), closure))
   (december, january) = (days_from("2026-12-11", 21), days_from("2027-01-01", 21))
-  zeros = opening(ledger_of(Map()), house.households)
+  zeros = opening(carried_of(Map()), house.households)
 
   first = deal_days(house, december, zeros)
-  saved = closed(2026, none, house.households, first.closing).to_text()
-  second = deal_days(house, january, opening(read(saved, 2026), house.households))
+  Carried { tallies, absent } = closed(Carried {}, house.households, first.closing)
+  saved = Ledger { year: 2026, tallies, absent }.to_text()
+  second = deal_days(house, january, opening(read(saved, 2026).carried(), house.households))
 
   straight = deal_days(house, december + january, zeros)
   expect first.entries + second.entries == straight.entries and second.closing == straight.closing

@@ -7,7 +7,7 @@ import json
 import ./almanac
 import ./building { Building }
 import ./chart
-import ./ledger { Ledger }
+import ./ledger { Carried, Ledger }
 import ./rota { Tally }
 import ./timetable
 
@@ -37,7 +37,7 @@ fn read_building(file: cli.File) -> Building {
 }
 
 // The tallies that were carried, if any, and the one that each household starts with.
-data Start { carried: Ledger?, opening: List<Tally> }
+data Start { carried: Carried?, opening: List<Tally> }
 
 fn read_start(carry: cli.File?, house: Building, year: almanac.Year) -> Start {
   claim if succeeds { result.opening.size == house.households.size }
@@ -49,7 +49,7 @@ fn read_start(carry: cli.File?, house: Building, year: almanac.Year) -> Start {
     any io.read(path, _) returned source {
       path == file.path()
         and ledger.read(source, year - 1) returns saved
-        and identical(result.carried, saved)
+        and identical(result.carried, saved.carried())
     }
   }
 
@@ -79,7 +79,10 @@ fn read_start(carry: cli.File?, house: Building, year: almanac.Year) -> Start {
   file = carry
     else return Start { carried: none, opening: List.filled(house.households.size, Tally {}) }
   source = io.read(file.path()) catch e { fail Failure { message: "{e}" } }
-  carried = ledger.read(source, year - 1) catch e { fail Failure { message: "{file}: {e}" } }
+  carried = ledger.read(source, year - 1).carried() catch e {
+    fail Failure { message: "{file}: {e}" }
+  }
+
   opening = ledger.opening(carried, house.households) catch e {
     fail Failure { message: "{file}: {e}" }
   }
@@ -167,7 +170,10 @@ fn run(options: Options) {
       saved.year == options.year
         and saved.is_carried == (options.carry is not none)
         and last read_start returned start
-        and identical(saved, ledger.closed(options.year, start.carried, households, dealt.closing))
+        and identical(
+          saved.carried(),
+          ledger.closed(start.carried else Carried {}, households, dealt.closing),
+        )
     }
   }
 
@@ -193,7 +199,14 @@ fn run(options: Options) {
 
   // This comes first, so that no chart goes on the door without its tallies.
   if options.save is some(file) {
-    save(file.path(), ledger.closed(options.year, carried, house.households, dealt.closing))
+    Carried { tallies, absent } =
+      ledger.closed(carried else Carried {}, house.households, dealt.closing)
+    save(file.path(), Ledger {
+      year: options.year,
+      is_carried: carried is not none,
+      tallies,
+      absent,
+    })
   }
 
   report = [
