@@ -1,4 +1,4 @@
-import ./samples { building_file, days_from, evenings }
+import ./samples { building_file, days_from }
 import ./timetable
 
 test "the chart has a column for each time, and marks what's popular, closed, made up and free" {
@@ -12,7 +12,7 @@ test "the chart has a column for each time, and marks what's popular, closed, ma
   )
   days = days_from("2027-02-23", 7)
   dealt = rota.deal(timetable.sessions_of(house, days), house.households, [Tally {}, Tally {}])
-  expect door_chart(house, days, dealt.entries) == """
+  expect door_chart(house, days, ["Åberg", "Ek"], dealt.entries) == """
     * A popular session.
     + It makes up for a session that was lost to a closure.
     A name after "closed" is the household whose turn it was.
@@ -44,7 +44,7 @@ test "sessions that only start together get a column each, and a reason is given
   )
   days = days_from("2027-03-01", 3)
   dealt = rota.deal(timetable.sessions_of(house, days), house.households, [Tally {}])
-  expect door_chart(house, days, dealt.entries).trim_prefix(legend) == """
+  expect door_chart(house, days, ["Ek"], dealt.entries).trim_prefix(legend) == """
 
     March 2027
     Week  Day     09:00-11:00  09:00-12:00   17:00-21:00
@@ -56,10 +56,9 @@ test "sessions that only start together get a column each, and a reason is given
 }
 
 test "the tallies tell this year's sessions from those brought forward" {
-  house = building.read(building_file(evenings, `{"name":"Åberg"},{"name":"Ek"}`))
   opening = Tally { popular: Count { had: 20, lost: 3, made_up: 2 }, ordinary: Count { had: 7 } }
   closing = Tally { popular: Count { had: 45, lost: 9, made_up: 6 }, ordinary: Count { had: 8 } }
-  expect tally_tables(house, [opening, Tally {}], [closing, Tally {}]) == """
+  expect tally_tables(["Åberg", "Ek"], [opening, Tally {}], [closing, Tally {}]) == """
     Popular sessions
     Household  Before  This year  Total  Lost  Made up  Still owed
     Åberg          20         25     45     6        4           3

@@ -3,6 +3,7 @@ import json { Json }
 import unicode
 import ./almanac { Year }
 import ./building { Household }
+import ./door { Door }
 import ./rota { Count, Tally }
 
 // The tallies at the end of a year, by household. Those of households that have left are kept.
@@ -11,6 +12,7 @@ pub data Ledger {
   is_carried: Bool = false,  // The year was dealt with --carry. Older files don't say.
   tallies: Map<Text, Tally>,
   absent: List<Text> = [],  // Who has a tally but wasn't in the building. Older files don't say.
+  door: Door? = none,       // The year's chart. Older files don't have it.
 }
 
 pub Ledger is Json { is_saved = true }

@@ -7,16 +7,17 @@ import json
 import ./almanac
 import ./building { Building }
 import ./chart
+import ./door { Member, Plan }
 import ./ledger { Carried, Ledger }
 import ./rota { Tally }
-import ./timetable
+import ./timetable { Session }
 
 // Deals a year of laundry sessions, and prints the door chart and each household's tally.
 data Options {
   building: cli.File,  // a JSON file of session times, closures and households
   year: almanac.Year,  // the calendar year to deal, from 1 to 9999
   carry: cli.File?,    // start from the tallies that were saved for the year before
-  save: cli.File?,     // save the tallies at the end of this year
+  save: cli.File?,     // save this year's chart, and the tallies at its end
 }
 
 Options is cli.Cli { building as "BUILDING", year as "YEAR" }
@@ -139,42 +140,59 @@ fn save(path: Path, tallies: Ledger) {
   }
 }
 
+fn deal_year(options: Options, house: Building, sessions: [Session]) -> Plan {
+  claim before read_start(carry, read, year) {
+    identical(carry, options.carry) and year == options.year and identical(read, house)
+  }
+
+  claim before rota.deal(given, households, opening) {
+    given == sessions
+      and households == house.households
+      and last read_start returned start
+      and identical(start.opening, opening)
+  }
+
+  claim if succeeds {
+    last read_start returned start
+      and last rota.deal returned dealt
+      and identical(result.rota, dealt)
+      and identical(result.carried, start.carried)
+      and identical(door.openings(result.members), start.opening)
+      and every who, household in house.households { result.members[who].name == household.name }
+  }
+
+  claim if succeeds { (result.carried is not none) == (options.carry is not none) }
+
+  Start { carried, opening } = read_start(options.carry, house, options.year)
+  members = List.filled_by(opening.size, who => Member {
+    name: house.households[who].name,
+    opening: opening[who],
+  })
+
+  Plan { carried, members, rota: rota.deal(sessions, house.households, opening) }
+}
+
 fn run(options: Options) {
   // One year is dealt, from the building, the days and the tallies that the command line names.
   claim rota.deal.calls.size <= 1
   claim before read_building(file) { identical(file, options.building) }
   claim before almanac.days_of(year) { year == options.year }
-  claim before read_start(carry, house, year) {
-    identical(carry, options.carry)
-      and year == options.year
-      and last read_building returned read
-      and identical(read, house)
-  }
-
-  claim before rota.deal(sessions, households, opening) {
-    any timetable.sessions_of(house, days) returned laid_out {
+  claim before deal_year(asked, dealt_house, sessions) {
+    identical(asked, options) and any timetable.sessions_of(house, days) returned laid_out {
       sessions == laid_out
-        and households == house.households
+        and identical(dealt_house, house)
         and last read_building returned read
         and identical(read, house)
         and last almanac.days_of returned given
         and given == days
-        and last read_start returned start
-        and identical(start.opening, opening)
     }
   }
 
   // What's saved is how that year closed, and it's saved before any chart is printed.
   claim before save(_, saved) {
-    any rota.deal(_, households, _) returned dealt {
-      saved.year == options.year
-        and saved.is_carried == (options.carry is not none)
-        and last read_start returned start
-        and identical(
-          saved.carried(),
-          ledger.closed(start.carried else Carried {}, households, dealt.closing),
-        )
-    }
+    last deal_year returned plan
+      and last read_building returned house
+      and identical(saved, plan.to_ledger(options.year, house.households))
   }
 
   claim before save(path, _) { options.save is some(file) and path == file.path() }
@@ -182,37 +200,30 @@ fn run(options: Options) {
 
   // The chart and the tables are drawn from that same dealing, and lost output is a failure.
   claim if succeeds { io.with_stdout returned _ }
-  claim before chart.door_chart(_, _, entries) {
-    last rota.deal returned dealt and entries == dealt.entries
+  claim before chart.door_chart(_, _, names, entries) {
+    last deal_year returned plan and names == plan.names() and entries == plan.rota.entries
   }
 
-  claim before chart.tally_tables(_, opened, closed) {
-    any rota.deal(_, _, opening) returned dealt {
-      identical(opened, opening) and identical(closed, dealt.closing)
-    }
+  claim before chart.tally_tables(names, opened, closed) {
+    last deal_year returned plan
+      and names == plan.names()
+      and identical(opened, door.openings(plan.members))
+      and identical(closed, plan.rota.closing)
   }
 
   house = read_building(options.building)
   days = almanac.days_of(options.year) catch e { fail Failure { message: "{e}" } }
-  Start { carried, opening } = read_start(options.carry, house, options.year)
-  dealt = rota.deal(timetable.sessions_of(house, days), house.households, opening)
+  plan = deal_year(options, house, timetable.sessions_of(house, days))
 
   // This comes first, so that no chart goes on the door without its tallies.
   if options.save is some(file) {
-    Carried { tallies, absent } =
-      ledger.closed(carried else Carried {}, house.households, dealt.closing)
-    save(file.path(), Ledger {
-      year: options.year,
-      is_carried: carried is not none,
-      tallies,
-      absent,
-    })
+    save(file.path(), plan.to_ledger(options.year, house.households))
   }
 
   report = [
     "Laundry rota for {house.name}, {options.year}\n",
-    chart.door_chart(house, days, dealt.entries),
-    chart.tally_tables(house, opening, dealt.closing),
+    chart.door_chart(house, days, plan.names(), plan.rota.entries),
+    chart.tally_tables(plan.names(), door.openings(plan.members), plan.rota.closing),
   ]
   io.with_stdout(add => add(report.join("\n"))) catch e {
     fail Failure { message: "the chart is incomplete: {e}" }

@@ -260,12 +260,38 @@ test "a saved file keeps its format, down to the names of the weekly times" with
         + `"by_time":{"monday 17:00-21:00":10}}}}`,
     )
     expect run_command("in 2028 --carry a --save b").exit_code == 0
-    expect read_file("b")
+    saved = read_file("b") else panic("it was saved")
+    (tallies, chart) = saved.cut_text(`,"door":`)
+    expect tallies
       == `{"year":2028,"is_carried":true,`
         + `"tallies":{"A":{"popular":{"had":61,"lost":4,"made_up":3},`
         + `"ordinary":{"had":5,"lost":1,"made_up":0},"latest":"2028-12-18",`
         + `"by_time":{"monday 17:00-21:00":61},`
-        + `"missed":{"latest":"2028-12-25","by_time":{"monday 17:00-21:00":1}}}},"absent":[]}`
+        + `"missed":{"latest":"2028-12-25","by_time":{"monday 17:00-21:00":1}}}},"absent":[]`
+
+    opening = `{"popular":{"had":10,"lost":3,"made_up":1},`
+      + `"ordinary":{"had":5,"lost":1,"made_up":0},"latest":"2027-12-27",`
+      + `"by_time":{"monday 17:00-21:00":10}}`
+    turns = List.filled_by(52, week => {
+      outcome = if week < 2 { "made_up" } else if week < 51 { "given" } else { "lost" }
+      date = samples.day_at("2028-01-03").date.plus_days(7 * week) else panic("that's in 2028")
+      `{"date":"`
+        + "{date}"
+        + `","start":1020,"end":1260,"is_popular":true,"outcome":{"`
+        + outcome
+        + `":0}}`
+    })
+
+    expect chart
+      == `{"carried":{"tallies":{"A":`
+        + opening
+        + `},"absent":[]},`
+        + `"members":[{"name":"A","opening":`
+        + opening
+        + `}],`
+        + `"turns":[`
+        + turns.join(",")
+        + "]}}"
   })
 }
 
