@@ -60,6 +60,56 @@ pub fn deal(sessions: [Session], households: [Household], opening: [Tally]) -> R
   Rota { entries, closing: tallies }
 }
 
+// Keeps the first sessions as they're `saved`, and deals the rest among `households`. Any further
+// opening tallies belong to households that have left.
+pub fn redeal(
+  sessions: [Session],
+  saved: [Outcome],
+  households: [Household],
+  opening: [Tally],
+) -> Rota {
+  require saved.size <= sessions.size, households.size <= opening.size
+  claim result.entries.map(entry => entry.session) == sessions
+  claim are_kept(result.entries[..saved.size], saved, opening)
+  claim are_dealt_from(saved.size, result.entries, households, opening)
+  claim adds_up(opening, result.entries, result.closing)
+
+  kept = keep(sessions[..saved.size], saved, opening)
+  rest = deal(sessions[saved.size..], households, kept.closing[..households.size])
+  Rota {
+    entries: kept.entries + rest.entries,
+    closing: rest.closing + kept.closing[households.size..],
+  }
+}
+
+// Leaves each session with the household that's saved for it, whether the room is now open or not.
+pub fn keep(sessions: [Session], saved: [Outcome], opening: [Tally]) -> Rota {
+  require saved.size == sessions.size
+  claim result.entries.map(entry => entry.session) == sessions
+  claim are_kept(result.entries, saved, opening)
+  claim adds_up(opening, result.entries, result.closing)
+
+  var entries = List<Entry>(), tallies = copy opening
+  for at, session in sessions {
+    invariant entries.map(entry => entry.session) == sessions[..at]
+    invariant are_kept(entries, saved[..at], opening)
+    invariant adds_up(opening, entries, tallies)
+
+    entry = Entry { session, outcome: kept_outcome(session, saved[at], tallies) }
+    record(edit tallies, entry)
+    entries.push(entry)
+  }
+
+  Rota { entries, closing: tallies }
+}
+
+fn kept_outcome(session: Session, saved: Outcome, tallies: [Tally]) -> Outcome {
+  who = saved.named() else return :unclaimed
+  if session.closed_for is not none { return :lost(who) }
+  is_owed = tallies[who].count_for(session).owed() > 0
+  if saved is :made_up(_) and is_owed { :made_up(who) } else { :given(who) }
+}
+
 fn decide(session: Session, households: [Household], tallies: [Tally]) -> Outcome {
   require tallies.size == households.size
   claim respects_wishes(Entry { session, outcome: result }, households)
@@ -186,6 +236,14 @@ pub fn Outcome.holder(self) -> Size? {
   }
 }
 
+// Returns the household whose name is on the chart, even if the room is closed.
+pub fn Outcome.named(self) -> Size? {
+  match self {
+    :given(who) | :made_up(who) | :lost(who) => who
+    :unclaimed => none
+  }
+}
+
 // The rest of this file states the rules, for the claims above.
 spec fn can_take(household: Household, session: Session) -> Bool {
   household.can_take(session.day, session.hours)
@@ -252,11 +310,45 @@ spec fn is_fair_after(
   }
 }
 
+pub spec fn are_kept(entries: [Entry], saved: [Outcome], opening: [Tally]) -> Bool {
+  entries.size == saved.size and every at in 0..entries.size {
+    is_kept_after(entries[..at], entries[at], saved[at], opening)
+  }
+}
+
+// The household on the saved chart has the session if it's open, and loses it if it's closed. It
+// makes up for a loss exactly when it did before and the household is still owed one of that kind.
+spec fn is_kept_after(earlier: [Entry], entry: Entry, saved: Outcome, opening: [Tally]) -> Bool {
+  match saved {
+    :unclaimed => entry.outcome is :unclaimed
+    :given(who) | :made_up(who) | :lost(who) => {
+      if who >= opening.size { return false }
+      if entry.session.closed_for is not none { return entry.outcome == :lost(who) }
+      is_owed = recount(opening[who], earlier, who, entry.session.is_popular).owed() > 0
+      entry.outcome
+        == if saved is :made_up(_) and is_owed { Outcome.made_up(who) } else { Outcome.given(who) }
+    }
+  }
+}
+
+// From `first` on, the usual rules hold among `households`, and all of the earlier entries count.
+pub spec fn are_dealt_from(
+  first: Int,
+  entries: [Entry],
+  households: [Household],
+  opening: [Tally],
+) -> Bool {
+  first >= 0 and households.size <= opening.size and every at in first..entries.size {
+    respects_wishes(entries[at], households)
+      and is_fair_after(entries[..at], entries[at], households, opening[..households.size])
+  }
+}
+
 spec fn agrees(count: Count, recounted: Recount) -> Bool {
   count.had == recounted.had and count.lost == recounted.lost and count.made_up == recounted.made_up
 }
 
-spec fn adds_up(opening: [Tally], entries: [Entry], closing: [Tally]) -> Bool {
+pub spec fn adds_up(opening: [Tally], entries: [Entry], closing: [Tally]) -> Bool {
   closing.size == opening.size and every who in 0..opening.size {
     agrees(closing[who].popular, recount(opening[who], entries, who, true))
       and agrees(closing[who].ordinary, recount(opening[who], entries, who, false))

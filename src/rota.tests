@@ -11,7 +11,10 @@ fn deal_file(file: Str, days: [Day], opening: List<Tally>? = none) -> Rota {
 // One letter for each session, from Monday of week 1. The households are A, B, C and so on. A
 // small letter is a session that was lost, and a + follows one that makes up for it.
 fn letters(file: Str, day_count: Size, opening: List<Tally>? = none) -> Text {
-  rota = deal_file(file, days_from("2027-01-04", day_count), opening)
+  letters_of(deal_file(file, days_from("2027-01-04", day_count), opening))
+}
+
+fn letters_of(rota: Rota) -> Text {
   rota.entries
     .map(entry => match entry.outcome {
       :given(who) => "{Char(u8('A' + who))}"
@@ -138,6 +141,43 @@ test "whole days that are closed are lost by those who had them on the door" (
     expect entry.outcome
       == if door[at].outcome.holder() is some(who) { Outcome.lost(who) } else { Outcome.unclaimed }
   }
+}
+
+// Deals eight evenings for A, B and C with the closures `before`, and keeps `kept` of them.
+fn letters_after_change(before: Str, after: Str, kept: Size) -> Text {
+  days = days_from("2027-01-04", 8)
+  door = deal_file(building_file(evenings, named("ABC"), before), days).entries
+  house = building.read(building_file(evenings, named("ABC"), after))
+  saved = door[..kept].map(entry => entry.outcome)
+  letters_of(
+    redeal(timetable.sessions_of(house, days), saved, house.households, List.filled(3, Tally {}))
+  )
+}
+
+const tuesday_leak = `{"dates":"2027-01-05","reason":"Leak"}`
+
+test "a kept session that's now closed is lost, and isn't made up until after the kept ones" {
+  expect letters_after_change("", "", 6) == "ABCABCAB"
+  expect letters_after_change("", tuesday_leak, 6) == "AbCABCB+A"
+}
+
+test "a kept session that's open again goes to its loser, whose make-up becomes a plain one" {
+  expect letters_after_change(tuesday_leak, tuesday_leak, 5) == "AbB+CABCA"
+  expect letters_after_change(tuesday_leak, "", 5) == "ABBCACBA"
+}
+
+test "a kept make-up that's now closed leaves both sessions owed" {
+  longer = `{"dates":"2027-01-05..2027-01-06","reason":"Leak"}`
+  expect letters_after_change(tuesday_leak, longer, 5) == "AbbCAB+B+C"
+}
+
+test "a free session stays free, and a household that has left only keeps what it had" {
+  house = building.read(building_file(evenings, named("A"), tuesday_leak))
+  sessions = timetable.sessions_of(house, days_from("2027-01-04", 5))
+  saved: List<Outcome> = [:given(1), :given(1), :unclaimed]
+  rota = redeal(sessions, saved, house.households, [Tally {}, Tally {}])
+  expect letters_of(rota) == "Bb.AA"
+  expect rota.closing.map(tally => tally.popular) == [Count { had: 2 }, Count { had: 1, lost: 1 }]
 }
 
 // The rest of this file is a plain model of the order in NOTES.md. It keeps no tallies, and counts
@@ -272,5 +312,27 @@ test "every session goes where the plain model says" (seed: u64) {
   for at, session in sessions {
     pasts = List.filled_by(size, who => past_of(who, opening[who], entries[..at]))
     expect entries[at].outcome == model_outcome(session, house.households, pasts)
+  }
+}
+
+test "keeping any part of a fresh deal changes no session and no tally" (seed: u64) {
+  var rng = random.new(seed)
+  size = 1 + rng.below(7)
+  households = List.filled_by(size, number => random_household(edit rng, number))
+  opening = List.filled_by(size, _ => Tally {
+    popular: random_count(edit rng),
+    ordinary: random_count(edit rng),
+  })
+
+  house = building.read(building_file(four_a_day, households.join(",")))
+  var sessions = timetable.sessions_of(house, days_from("2027-01-01", 14))
+  for edit session in sessions {
+    if rng.below(4) == 0 { session.closed_for = "Leak" }
+  }
+
+  fresh = deal(sessions, house.households, opening)
+  saved = fresh.entries.map(entry => entry.outcome)
+  for kept in 0..=saved.size {
+    expect redeal(sessions, saved[..kept], house.households, opening) == fresh
   }
 }
