@@ -162,7 +162,7 @@ fn check_slots(slots: [Slot]) {
 }
 
 // Names that differ only in case, or in spaces at the ends, would look like one on the door.
-fn check_names(households: [Household]) {
+pub fn check_names(households: [Household]) {
   claim if succeeds { have_different_names(households) }
   claim succeeds == have_different_keys(households)
 

@@ -1,17 +1,22 @@
 // The chart on the door, and the form in which it's saved so that it can be amended.
 import json { Json }
 import time
-import ./almanac { Year }
+import ./almanac { Day, Weekday, Year }
 import ./building { Household, Label }
 import ./ledger { Carried, Ledger }
 import ./rota { Entry, Outcome, Rota, Tally }
-import ./times { Minute }
+import ./times { Hours, Minute }
 import ./timetable { Session }
 
 // A household on the chart. An outcome names it by its position among the members.
 pub data Member { name: Label, opening: Tally }
 
 pub fn openings(members: [Member]) -> List<Tally> { members.map(member => member.opening) }
+
+// A ledger only goes by the names.
+fn as_households(members: [Member]) -> List<Household> {
+  members.map(member => Household { name: member.name })
+}
 
 // A dealt year. `carried` is none if it was dealt without --carry.
 pub data Plan { carried: Carried?, members: List<Member>, rota: Rota }
@@ -62,4 +67,67 @@ spec fn is_record_of(door: Door, plan: Plan) -> Bool {
     and every at, entry in plan.rota.entries {
       door.turns[at].is_for(entry.session) and door.turns[at].outcome == entry.outcome
     }
+}
+
+pub type Mistake = no_chart | damaged
+
+Mistake is Shown {
+  fn text(self) -> LogLine {
+    match self {
+      :no_chart => "an earlier version saved this without its chart: deal and save the year again"
+      :damaged => "this file is damaged: its chart doesn't add up to its tallies"
+    }
+  }
+}
+
+// Reads the chart that was saved for `year`.
+pub fn read(source: [u8], year: Year) -> Door {
+  claim if succeeds {
+    ledger.read(source, year) returns saved
+      and identical(saved.door, result)
+      and saved.is_carried == (result.carried is not none)
+  }
+
+  claim if succeeds { have_different_names(result.members) }
+
+  saved = ledger.read(source, year)
+  door = saved.door else fail Mistake.no_chart
+  building.check_names(as_households(door.members)) catch _ { fail Mistake.damaged }
+  if not door.is_well_formed(year) or not door.adds_up_to(saved) { fail Mistake.damaged }
+  door
+}
+
+pub spec fn have_different_names(members: [Member]) -> Bool {
+  every later in 0..members.size {
+    every earlier in 0..later {
+      not ledger.is_same_name(members[earlier].name, members[later].name)
+    }
+  }
+}
+
+fn Door.is_well_formed(self, year: Year) -> Bool {
+  tallies = openings(@members) + (@carried else Carried {}).tallies.values()
+  @turns.all(turn => turn.outcome.named() is not some(who) or who < @members.size)
+    and not tallies.any(tally => ledger.has_impossible_count(tally, year))
+}
+
+// Most damage to a chart leaves it readable, but then it no longer gives the saved tallies.
+fn Door.adds_up_to(self, saved: Ledger) -> Bool {
+  proved require have_different_names(@members)
+
+  sessions = @turns.map(turn => turn.session())
+  closing = rota.keep(sessions, @turns.map(turn => turn.outcome), openings(@members)).closing
+  saved.is_carried == (@carried is not none)
+    and saved.tallies
+      == ledger.updated(@carried?.tallies else Map(), as_households(@members), closing)
+}
+
+// This is only for counting. It's closed if somebody lost it, and gives no reason.
+fn Turn.session(self) -> Session {
+  Session {
+    day: Day { date: @date, weekday: Weekday.all[@date.weekday() - 1], week: @date.iso_week().1 },
+    hours: Hours { start: @start, end: @end },
+    is_popular: @is_popular,
+    closed_for: if @outcome is :lost(_) { "" } else { none },
+  }
 }

@@ -61,16 +61,16 @@ pub fn read(source: [u8], year: Int) -> Ledger {
   ledger = json.decode_strict<Ledger>(source)
   if ledger.year != year { fail Mistake.wrong_year(ledger.year, year) }
 
-  // A session takes a minute at least. Refusing more keeps the sums far from overflowing.
-  most = ledger.year * 366 * 24 * 60
   for name, tally in ledger.tallies {
-    if has_count_above(tally, most) { fail Mistake.impossible_count(name) }
+    if has_impossible_count(tally, ledger.year) { fail Mistake.impossible_count(name) }
   }
 
   ledger
 }
 
-fn has_count_above(tally: Tally, most: Int) -> Bool {
+// A session takes a minute at least. Refusing more keeps the sums far from overflowing.
+pub fn has_impossible_count(tally: Tally, year: Year) -> Bool {
+  most = year * 366 * 24 * 60
   counts = [tally.popular.had, tally.popular.lost, tally.ordinary.had, tally.ordinary.lost]
   counts.any(count => count > most)
     or tally.by_time.any((_, count) => count > most)
