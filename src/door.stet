@@ -9,7 +9,11 @@ import ./times { Hours, Minute }
 import ./timetable { Session }
 
 // A household on the chart. An outcome names it by its position among the members.
-pub data Member { name: Label, opening: Tally }
+pub data Member {
+  name: Label,
+  opening: Tally,
+  is_added: Bool = false,  // An amendment added it.
+}
 
 pub fn openings(members: [Member]) -> List<Tally> { members.map(member => member.opening) }
 
@@ -18,8 +22,9 @@ fn as_households(members: [Member]) -> List<Household> {
   members.map(member => Household { name: member.name })
 }
 
-// A dealt year. `carried` is none if it was dealt without --carry.
-pub data Plan { carried: Carried?, members: List<Member>, rota: Rota }
+// A dealt year. `carried` is none if it was dealt without --carry. The members are the listed
+// households in their order, and then any that have left during the year.
+pub data Plan { carried: Carried?, members: List<Member>, rota: Rota, is_amended: Bool = false }
 
 pub fn Plan.names(self) -> List<Text> { @members.map(member => "{member.name}") }
 
@@ -27,7 +32,7 @@ pub fn Plan.names(self) -> List<Text> { @members.map(member => "{member.name}") 
 pub data Turn { date: time.Date, start: Minute, end: Minute, is_popular: Bool, outcome: Outcome }
   where start < end
 
-pub data Door { carried: Carried?, members: List<Member>, turns: List<Turn> }
+pub data Door { carried: Carried?, members: List<Member>, turns: List<Turn>, is_amended: Bool }
 
 pub Door is Json
 
@@ -44,25 +49,43 @@ fn turn_of(entry: Entry) -> Turn {
 }
 
 pub fn Plan.to_ledger(self, year: Year, households: [Household]) -> Ledger {
-  require @rota.closing.size == households.size
+  require households.size <= @members.size == @rota.closing.size
   proved require building.have_different_names(households)
+  proved require building.have_different_names(as_households(@members[households.size..]))
   claim result.year == year and result.is_carried == (@carried is not none)
   claim identical(
     result.carried(),
-    ledger.closed(@carried else Carried {}, households, @rota.closing),
+    ledger.closed(
+      @carried_with_leavers(households.size),
+      households,
+      @rota.closing[..households.size],
+    ),
   )
 
   claim result.door is some(door) and is_record_of(door, self)
 
-  Carried { tallies, absent } = ledger.closed(@carried else Carried {}, households, @rota.closing)
+  listed = households.size
+  Carried { tallies, absent } =
+    ledger.closed(@carried_with_leavers(listed), households, @rota.closing[..listed])
   turns = @rota.entries.map(entry => turn_of(entry))
-  door = Door { carried: @carried, members: @members, turns }
+  door = Door { carried: @carried, members: @members, turns, is_amended: @is_amended }
   Ledger { year, is_carried: @carried is not none, tallies, absent, door }
+}
+
+// Those that left during the year are handed on like those that left before it.
+fn Plan.carried_with_leavers(self, listed: Size) -> Carried {
+  require listed <= @members.size == @rota.closing.size
+  proved require building.have_different_names(as_households(@members[listed..]))
+
+  carried = @carried else Carried {}
+  leavers = as_households(@members[listed..])
+  Carried { ..carried, tallies: ledger.updated(carried.tallies, leavers, @rota.closing[listed..]) }
 }
 
 spec fn is_record_of(door: Door, plan: Plan) -> Bool {
   identical(door.carried, plan.carried)
     and identical(door.members, plan.members)
+    and door.is_amended == plan.is_amended
     and door.turns.size == plan.rota.entries.size
     and every at, entry in plan.rota.entries {
       door.turns[at].is_for(entry.session) and door.turns[at].outcome == entry.outcome

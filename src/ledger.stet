@@ -158,7 +158,7 @@ pub spec fn is_zero(tally: Tally) -> Bool {
     and tally.missed is none
 }
 
-fn opening_tally(carried: Carried, household: Household) -> Tally {
+pub fn opening_tally(carried: Carried, household: Household) -> Tally {
   name = tally_name(carried, household)
   if find_tally(carried.tallies, name) is some(tally) { return tally }
   if household.starts_like is some(other) {

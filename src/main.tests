@@ -288,10 +288,10 @@ test "a saved file keeps its format, down to the names of the weekly times" with
         + `},"absent":[]},`
         + `"members":[{"name":"A","opening":`
         + opening
-        + `}],`
+        + `,"is_added":false}],`
         + `"turns":[`
         + turns.join(",")
-        + "]}}"
+        + `],"is_amended":false}}`
   })
 }
 
