@@ -16,7 +16,7 @@ Mistake is Shown {
       :other_sessions => "the sessions' hours, days or popularity differ from the saved chart's"
       :ruled_out(name, date, hours) => {
         advice: LogLine = "give the wish `dates`, or keep less"
-        "{name} now rules out its kept session on {date}, {hours}: {advice}"
+        "the kept session on {date}, {hours}, is one that {name} now rules out: {advice}"
       }
     }
   }

@@ -1,11 +1,13 @@
-// laundry-rota BUILDING YEAR [--carry FILE] [--save FILE]
+// laundry-rota BUILDING YEAR [--carry FILE | --amend FILE --keep-until DATE] [--save FILE]
 //
 // Deals a year of laundry sessions, and prints the door chart and each household's tally.
 import cli
 import io
 import json
+import time
 import ./almanac
-import ./building { Building }
+import ./amendment
+import ./building { Building, Household }
 import ./chart
 import ./door { Member, Plan }
 import ./ledger { Carried, Ledger }
@@ -14,13 +16,20 @@ import ./timetable { Session }
 
 // Deals a year of laundry sessions, and prints the door chart and each household's tally.
 data Options {
-  building: cli.File,  // a JSON file of session times, closures and households
-  year: almanac.Year,  // the calendar year to deal, from 1 to 9999
-  carry: cli.File?,    // start from the tallies that were saved for the year before
-  save: cli.File?,     // save this year's chart, and the tallies at its end
+  building: cli.File,      // a JSON file of session times, closures and households
+  year: almanac.Year,      // the calendar year to deal, from 1 to 9999
+  carry: cli.File?,        // start from the tallies that were saved for the year before
+  amend: cli.File?,        // amend the chart that was saved for this year
+  keep_until: time.Date?,  // the last day of that chart to keep, such as 2027-03-31
+  save: cli.File?,         // save this year's chart, and the tallies at its end
 }
+  where (amend is none) == (keep_until is none), "--amend and --keep-until go together",
+    amend is none or carry is none, "--carry can't be given with --amend",
+    keep_until is not some(date) or date.year == year, "--keep-until must be a day of YEAR"
 
-Options is cli.Cli { building as "BUILDING", year as "YEAR" }
+Options is cli.Cli {
+  building as "BUILDING", year as "YEAR", keep_until as "--keep-until DATE"
+}
 
 type Failure { message: LogLine }
 
@@ -88,13 +97,27 @@ fn read_start(carry: cli.File?, house: Building, year: almanac.Year) -> Start {
     fail Failure { message: "{file}: {e}" }
   }
 
-  for who, household in house.households {
-    proof ledger.no_old_tally_is_missed(carried, household, opening[who])
+  prove every who, household in house.households {
+    ledger.is_zero(opening[who])
+      or ledger.is_up_to_date(opening[who], carried)
+      or ledger.starts_from_old_tally(carried, household)
+  } by {
+    ledger.no_old_tally_is_missed(carried, household, opening[who])
+  }
+
+  warn_of_openings(carried, house.households)
+  Start { carried, opening }
+}
+
+fn warn_of_openings(carried: Carried, households: [Household]) {
+  claim every household in households {
+    if ledger.starts_from_old_tally(carried, household) { warn_of_old_tally(household.name) called }
+  }
+
+  for household in households {
     if ledger.starts_from_zero(carried.tallies, household) { warn_of_newcomer(household.name) }
     if ledger.starts_from_old_tally(carried, household) { warn_of_old_tally(household.name) }
   }
-
-  Start { carried, opening }
 }
 
 fn warn_of_old_tally(name: Str) {
@@ -172,12 +195,42 @@ fn deal_year(options: Options, house: Building, sessions: [Session]) -> Plan {
   Plan { carried, members, rota: rota.deal(sessions, house.households, opening) }
 }
 
+// The file that's being amended, as it was read.
+data Original { file: cli.File, source: List<u8>, until: time.Date }
+
+fn read_original(options: Options) -> Original? {
+  (file, until) = (try options.amend, try options.keep_until)
+  source = io.read(file.path()) catch e { fail Failure { message: "{e}" } }
+  Original { file, source, until }
+}
+
+fn amend_year(
+  original: Original,
+  year: almanac.Year,
+  house: Building,
+  sessions: [Session],
+) -> Plan {
+  Original { file, source, until } = original
+  saved = door.read(source, year) catch e { fail Failure { message: "{file}: {e}" } }
+  amended = amendment.amend(saved, until, sessions, house.households) catch e {
+    fail Failure { message: "{file}: {e}" }
+  }
+
+  warn_of_openings(saved.carried else Carried {}, amended.from_carried)
+  amended.plan
+}
+
+fn plan_year(options: Options, original: Original?, house: Building, sessions: [Session]) -> Plan {
+  if original is some(given) { return amend_year(given, options.year, house, sessions) }
+  deal_year(options, house, sessions)
+}
+
 fn run(options: Options) {
   // One year is dealt, from the building, the days and the tallies that the command line names.
   claim rota.deal.calls.size <= 1
   claim before read_building(file) { identical(file, options.building) }
   claim before almanac.days_of(year) { year == options.year }
-  claim before deal_year(asked, dealt_house, sessions) {
+  claim before plan_year(asked, _, dealt_house, sessions) {
     identical(asked, options) and any timetable.sessions_of(house, days) returned laid_out {
       sessions == laid_out
         and identical(dealt_house, house)
@@ -190,7 +243,7 @@ fn run(options: Options) {
 
   // What's saved is how that year closed, and it's saved before any chart is printed.
   claim before save(_, saved) {
-    last deal_year returned plan
+    last plan_year returned plan
       and last read_building returned house
       and identical(saved, plan.to_ledger(options.year, house.households))
   }
@@ -201,11 +254,11 @@ fn run(options: Options) {
   // The chart and the tables are drawn from that same dealing, and lost output is a failure.
   claim if succeeds { io.with_stdout returned _ }
   claim before chart.door_chart(_, _, names, entries) {
-    last deal_year returned plan and names == plan.names() and entries == plan.rota.entries
+    last plan_year returned plan and names == plan.names() and entries == plan.rota.entries
   }
 
   claim before chart.tally_tables(names, opened, closed) {
-    last deal_year returned plan
+    last plan_year returned plan
       and names == plan.names()
       and identical(opened, door.openings(plan.members))
       and identical(closed, plan.rota.closing)
@@ -213,15 +266,18 @@ fn run(options: Options) {
 
   house = read_building(options.building)
   days = almanac.days_of(options.year) catch e { fail Failure { message: "{e}" } }
-  plan = deal_year(options, house, timetable.sessions_of(house, days))
+  original = read_original(options)
+  plan = plan_year(options, original, house, timetable.sessions_of(house, days))
 
   // This comes first, so that no chart goes on the door without its tallies.
   if options.save is some(file) {
     save(file.path(), plan.to_ledger(options.year, house.households))
   }
 
+  var title = "Laundry rota for {house.name}, {options.year}\n"
+  if options.keep_until is some(until) { title.add("Amended, and kept until {until}\n") }
   report = [
-    "Laundry rota for {house.name}, {options.year}\n",
+    title,
     chart.door_chart(house, days, plan.names(), plan.rota.entries),
     chart.tally_tables(plan.names(), door.openings(plan.members), plan.rota.closing),
   ]

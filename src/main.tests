@@ -310,3 +310,105 @@ test "without --carry everybody starts from zero, even with starts_like" with sc
     expect plain.exit_code == 0 and run_command("in 2027") == plain
   })
 }
+
+const amend_march = "in 2027 --amend a --keep-until 2027-03-31"
+
+test "amending with an unchanged building file only adds a line under the title" with scenarios {
+  with_tool(() => {
+    _ = run_command("in 2027 --save a")
+    write_file("in", building_file(evenings, named("BCD"), `{"days":["friday"],"reason":"Leak"}`))
+    fresh = run_command("in 2028 --carry a --save b")
+    until = each("2028-01-01", "2028-02-29", "2028-12-31")
+    expect run_command("in 2028 --amend b --keep-until {until} --save c") == CommandResult {
+      stdout: fresh.stdout.replace(
+        "Linden, 2028\n",
+        "Linden, 2028\nAmended, and kept until {until}\n",
+      ),
+    }
+
+    expect read_file("c")
+      == read_file("b").map(text => text.replace(`"is_amended":false`, `"is_amended":true`))
+  })
+}
+
+test "the options for amending go together, without --carry, and with a day of the year"
+    with scenarios {
+  with_tool(() => {
+    _ = run_command("in 2027 --save a")
+    options = each(
+      "--amend a",
+      "--keep-until 2027-03-31",
+      "--amend a --keep-until 2027-03-31 --carry a",
+      "--amend a --keep-until 2026-12-31",
+      "--amend a --keep-until 2028-01-01",
+      "--amend a --keep-until 2027-02-29",
+    )
+    result = run_command("in 2027 {options} --save b")
+    expect result.exit_code == 2 and result.stdout == "" and read_file("b") is none
+  })
+}
+
+fn expect_amendment_refused(message: Str) {
+  before = read_file("a")
+  expect run_command("{amend_march} --save a") == refusal(message)
+  expect read_file("a") == before
+}
+
+test "only a whole chart of the same year can be amended" with scenarios {
+  with_tool(() => {
+    expect_amendment_refused(`"a": no such file or folder`)
+    _ = run_command("in 2026 --save a")
+    expect_amendment_refused("a: these are the tallies of 2026, and not of 2027")
+
+    write_file("a", `{"year":2027,"tallies":{}}`)
+    expect_amendment_refused(
+      "a: an earlier version saved this without its chart: deal and save the year again"
+    )
+
+    _ = run_command("in 2027 --save a")
+    saved = read_file("a") else panic("it was saved")
+    write_file("a", saved.replace(`{"given":2}`, `{"given":1}`))
+    expect_amendment_refused("a: this file is damaged: its chart doesn't add up to its tallies")
+
+    write_file("a", saved[..saved.size / 2])
+    cut_short = run_command("{amend_march} --save b")
+    expect cut_short.exit_code == 1 and cut_short.stdout == "" and read_file("b") is none
+  })
+}
+
+test "an amendment that doesn't fit the saved chart is refused" with scenarios {
+  with_tool(() => {
+    _ = run_command("in 2027 --save a")
+    write_file("in", building_file(`{"hours":"17:00-21:00"}`, named("ABC")))
+    expect_amendment_refused(
+      "a: the sessions' hours, days or popularity differ from the saved chart's"
+    )
+
+    write_file(
+      "in",
+      building_file(evenings, named("AB") + `,{"name":"C","never":[{"days":["sunday"]}]}`),
+    )
+    expect_amendment_refused(
+      "a: the kept session on 2027-01-03, 17:00-21:00, is one that C now rules out: "
+        + "give the wish `dates`, or keep less"
+    )
+
+    write_file("in", building_file(evenings, `{"name":"D","starts_like":"E"}`))
+    expect_amendment_refused("a: there's no tally of E for D to start like")
+  })
+}
+
+test "an amendment warns of an old tally, unless the household starts like one on the chart"
+    with scenarios {
+  after_a_year_away(() => {
+    _ = run_command("in 2029 --carry b --save c")
+    write_file("in", building_file(evenings, named("ABC")))
+    back = run_command("in 2029 --amend c --keep-until 2029-01-10 --save c")
+    expect back.stderr == old_tally_warning("A") and back.stdout.contains("A             122 ")
+    expect run_command("in 2029 --amend c --keep-until 2029-01-11").stderr == ""
+
+    write_file("in", building_file(evenings, `{"name":"A","starts_like":"B"},` + named("BC")))
+    level = run_command("in 2029 --amend c --keep-until 2029-01-10")
+    expect level.stderr == "" and level.stdout.contains("A             310 ")
+  })
+}
