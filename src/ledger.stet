@@ -22,6 +22,8 @@ pub data Carried { tallies: Map<Text, Tally> = Map(), absent: List<Text> = [] }
 
 pub fn Ledger.carried(self) -> Carried { Carried { tallies: @tallies, absent: @absent } }
 
+pub fn Ledger.is_amended(self) -> Bool { @door is some(saved) and saved.is_amended }
+
 pub type Mistake =
   | wrong_year(found: Int, needed: Int)
   | impossible_count(Text)

@@ -133,9 +133,9 @@ fn warn_of_newcomer(name: Str) {
 }
 
 // A year may be dealt again, but a slip on the command line mustn't destroy another year's tallies,
-// the earlier years that were carried into this one, or the building file.
-fn save(path: Path, tallies: Ledger) {
-  claim never uses files except [io.update]
+// the earlier years that were carried into this one, an amended chart, or the building file.
+fn save(path: Path, tallies: Ledger, original: Original?) {
+  claim never uses files except [io.update, io.is_same_file]
   claim io.update.calls.size <= 1
 
   io.update(path, existing => {
@@ -144,6 +144,7 @@ fn save(path: Path, tallies: Ledger) {
       json.decode_strict<Ledger>(bytes) returns replaced
         and replaced.year == tallies.year
         and (tallies.is_carried or not replaced.is_carried)
+        and (tallies.is_amended() or not replaced.is_amended())
     }
 
     if existing is some(bytes) and not bytes.is_empty() {
@@ -151,9 +152,22 @@ fn save(path: Path, tallies: Ledger) {
         fail Failure { message: "won't replace {path}, which isn't the tallies of {tallies.year}" }
       }
 
+      if saved.is_amended() and not tallies.is_amended() {
+        advice: LogLine = "give --amend, or remove the file to start afresh"
+        fail Failure { message: "won't replace {path}, which has been amended: {advice}" }
+      }
+
       if saved.is_carried and not tallies.is_carried {
-        advice: LogLine = "give --carry, or remove the file to start afresh"
+        remedy: LogLine = if tallies.is_amended() { "amend that file" } else { "give --carry" }
+        advice: LogLine = "{remedy}, or remove the file to start afresh"
         fail Failure { message: "won't replace {path}, which was dealt with --carry: {advice}" }
+      }
+
+      // Another run may have put a newer chart on the door since this one read the file.
+      if original is some(read)
+          and bytes != read.source
+          and io.is_same_file(path, read.file.path()) {
+        fail Failure { message: "won't replace {path}, which changed meanwhile: amend it again" }
       }
     }
 
@@ -242,13 +256,13 @@ fn run(options: Options) {
   }
 
   // What's saved is how that year closed, and it's saved before any chart is printed.
-  claim before save(_, saved) {
+  claim before save(_, saved, _) {
     last plan_year returned plan
       and last read_building returned house
       and identical(saved, plan.to_ledger(options.year, house.households))
   }
 
-  claim before save(path, _) { options.save is some(file) and path == file.path() }
+  claim before save(path, _, _) { options.save is some(file) and path == file.path() }
   claim before io.with_stdout(_) { options.save is none or save returned _ }
 
   // The chart and the tables are drawn from that same dealing, and lost output is a failure.
@@ -271,7 +285,7 @@ fn run(options: Options) {
 
   // This comes first, so that no chart goes on the door without its tallies.
   if options.save is some(file) {
-    save(file.path(), plan.to_ledger(options.year, house.households))
+    save(file.path(), plan.to_ledger(options.year, house.households), original)
   }
 
   var title = "Laundry rota for {house.name}, {options.year}\n"

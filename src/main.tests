@@ -412,3 +412,51 @@ test "an amendment warns of an old tally, unless the household starts like one o
     expect level.stderr == "" and level.stdout.contains("A             310 ")
   })
 }
+
+test "only an amendment replaces an amended file" with scenarios {
+  with_tool(() => {
+    _ = run_command("in 2026 --save last")
+    _ = run_command("in 2027 {each("", "--carry last ")}--save a")
+    expect run_command("{amend_march} --save a").exit_code == 0
+    before = read_file("a")
+    expect run_command("in 2027 {each("", "--carry last ")}--save a") == refusal(
+      "won't replace a, which has been amended: give --amend, or remove the file to start afresh"
+    )
+    expect read_file("a") == before
+    expect run_command("in 2028 --carry a").exit_code == 0
+  })
+}
+
+test "an amendment counts as carried if its file did" with scenarios {
+  with_tool(() => {
+    _ = run_command("in 2026 --save last")
+    _ = run_command("in 2027 --save a")
+    _ = run_command("in 2027 --carry last --save b")
+    expect run_command("in 2027 --amend b --keep-until 2027-03-31 --save b").exit_code == 0
+    before = read_file("b")
+    expect run_command("{amend_march} --save b") == refusal(
+      "won't replace b, which was dealt with --carry: amend that file, or remove the file to start afresh"
+    )
+    expect read_file("b") == before
+    expect run_command("in 2027 --amend b --keep-until 2027-01-31 --save a").exit_code == 0
+  })
+}
+
+test "an amendment doesn't undo what another run saves meanwhile" with scenarios {
+  with_tool(() => {
+    _ = run_command("in 2027 --save a")
+    write_file("other", building_file(evenings, named("ABD")))
+    check_concurrent(
+      "{amend_march} --save a",
+      each("other 2027 --amend a --keep-until 2027-01-31 --save a", "other 2027 --save a"),
+      busy: ["changed meanwhile"],
+    )
+  })
+}
+
+test "whatever fails, an amended file is the old one or the new one" with scenarios {
+  with_tool(() => {
+    _ = run_command("in 2027 --save a")
+    check_all_or_nothing("{amend_march} --save a")
+  })
+}
