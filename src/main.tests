@@ -1,3 +1,5 @@
+import codec
+import sha256
 import server/scenarios {
   CommandResult, check_all_or_nothing, check_concurrent, read_file, run_command, write_file,
 }
@@ -458,5 +460,67 @@ test "whatever fails, an amended file is the old one or the new one" with scenar
   with_tool(() => {
     _ = run_command("in 2027 --save a")
     check_all_or_nothing("{amend_march} --save a")
+  })
+}
+
+fn write_eken(closures: [Str], households: Str) {
+  file = building_file(
+    `{"hours":"07:00-12:00"},{"hours":"17:00-22:00","popular":true}`,
+    `{"name":"Andersson"},{"name":"Berg","weeks":"odd"},` + households,
+    closures.join(","),
+  )
+  write_file("in", file.replace("Linden", "Brf Eken"))
+}
+
+// Stands for a whole year's chart, as the owner gave it.
+fn digest(result: CommandResult) -> Text { codec.hex(sha256.sha256(result.stdout))[..16] }
+
+test "a year with a leak, postponed pipe work and a move" with scenarios {
+  with_tool(() => {
+    pipe_work = `{"dates":"2027-05-10..2027-05-11","reason":"Pipe work"}`
+    leak = `{"dates":"2027-03-09..2027-03-10","hours":"15:00-24:00","reason":"Leak"}`
+    at_first = `{"name":"Chen"},{"name":"Dahl"},{"name":"Ek"}`
+    write_eken([pipe_work], at_first)
+    expect digest(run_command("in 2027 --save a")) == "15511717da88173d"
+
+    write_eken([pipe_work, leak], at_first)
+    expect digest(run_command("{amend_march} --save a")) == "a6c94e97d0a6babb"
+
+    closures: List<Str> = [`{"dates":"2027-05-24..2027-05-25","reason":"Pipe work"}`, leak]
+    amend_august = "in 2027 --amend a --keep-until 2027-08-31 --save a"
+    write_eken(closures, at_first.replace("Chen", "Farah"))
+    forgotten = run_command(amend_august)
+    expect forgotten.stderr.starts_with("laundry-rota: Farah has no tally")
+    expect digest(forgotten) == "1763d2ec21a943a9"
+
+    moved = `{"name":"Farah","starts_like":"chen"},{"name":"Dahl"},{"name":"Ek"}`
+    write_eken(closures, moved)
+    corrected = run_command(amend_august)
+    expect corrected.stdout.contains("""
+      Popular sessions
+      Household  Before  This year  Total  Lost  Made up  Still owed
+      Andersson       0         72     72     0        0           0
+      Berg            0         71     71     2        2           0
+      Farah          48         24     72     0        0           0
+      Dahl            0         73     73     1        1           0
+      Ek              0         73     73     0        0           0
+      Chen            0         48     48     1        1           0
+      """)
+    expect corrected.stderr == "" and digest(corrected) == "e8c67b0405b63f45"
+
+    afresh = run_command("in 2027 --save a")
+    expect afresh.exit_code == 1 and afresh.stdout == "" and afresh.stderr.contains("--amend")
+
+    write_eken(closures, moved.replace(`"Dahl"`, `"Dahl","never":[{"days":["sunday"]}]`))
+    unwanted = run_command("in 2027 --amend a --keep-until 2027-09-30 --save a")
+    expect unwanted.exit_code == 1 and unwanted.stdout == "" and unwanted.stderr.contains("Dahl")
+
+    write_eken(closures, moved)
+    too_late = run_command("in 2027 --amend a --keep-until 2028-01-01 --save a")
+    expect too_late.exit_code == 2 and too_late.stdout == ""
+
+    write_eken(closures, moved + `,{"name":"Chen"}`)
+    next = run_command("in 2028 --carry a")
+    expect next.stderr == old_tally_warning("Chen") and digest(next) == "0cbb18269c78a0cc"
   })
 }
