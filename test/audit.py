@@ -8,6 +8,7 @@ import collections
 import datetime
 import json
 import os
+import pathlib
 import random
 import re
 import subprocess
@@ -70,13 +71,13 @@ def audit_session(building, date, session, text, counts):
         count["made up"] += bool(cell["plus"])
 
 
-def audit_tallies(report, building, before, after):
+def audit_tallies(report, names, before, after):
     for is_popular, block in zip([True, False], report.split("\n\n")[14:], strict=True):
-        for household, row in zip(building["households"], block.splitlines()[2:], strict=True):
-            old, new = before[household["name"], is_popular], after[household["name"], is_popular]
+        for name, row in zip(names, block.splitlines()[2:], strict=True):
+            old, new = before[name, is_popular], after[name, is_popular]
             year = new - old
             numbers = [old["had"], year["had"], new["had"], year["lost"], year["made up"], new["lost"] - new["made up"]]
-            assert row.split() == [household["name"], *map(str, numbers)], row
+            assert row.split() == [name, *map(str, numbers)], row
 
 
 def copy_of(counts):
@@ -105,30 +106,142 @@ def audit_warnings(errors, from_zero, from_old):
     assert len(errors.splitlines()) == 2 * len(expected), errors
 
 
-def audit(building, years, households_by_year=None):
+def run(building, year, *options):
+    with open("building.json", "w") as file:
+        json.dump(building, file)
+    command = [os.environ["PROGRAM"], "building.json", str(year), *options, "--save", f"{year}.json"]
+    return subprocess.run(command, capture_output=True, encoding="utf-8")
+
+
+def sessions_on(building, report, year):
+    """Yields each date, session and cell, in the order that they're printed."""
+    for date, cells in read_chart(report, year):
+        for session in building["sessions"]:
+            if WEEKDAYS[date.weekday()] in session["days"]:
+                yield date, session, cells.pop(session["hours"])
+        assert not any(cells.values()), (date, cells)
+
+
+# A year as it stands on the door. `names` is the order of its tables, and `added` came by amendment.
+Door = collections.namedtuple("Door", "report names added opening closing")
+
+# What a year was dealt from: the counts, who had a tally, and who was there the year before.
+Carried = collections.namedtuple("Carried", "counts known last_year")
+
+
+def keep_session(building, date, session, text, counts):
+    """Returns what the cell has to say now, and its holder if the room is open."""
+    cell, is_popular = CELL.fullmatch(text), session["popular"]
+    name, star = cell["holder"] or cell["loser"], " *" * is_popular
+    is_closed = any(touches(closure, date, session["hours"]) for closure in building["closures"])
+    if name is None:
+        return "(closed)" if is_closed else f"(free){star}", None
+    count = counts[name, is_popular]
+    if is_closed:
+        count["lost"] += 1
+        return f"(closed: {name})", None
+    makes_up = bool(cell["plus"]) and count["lost"] > count["made up"]
+    count["had"] += 1
+    count["made up"] += makes_up
+    return name + star + " +" * makes_up, name
+
+
+def audit_amendment(building, year, until, door, carried):
+    """Amends the chart, and returns the new one, or the same one if that had to be refused."""
+    listed = {household["name"]: household for household in building["households"]}
+    counts, kept, named, is_refused = copy_of(door.opening), [], set(), False
+    for date, session, text in sessions_on(building, door.report, year):
+        if date <= until:
+            cell, holder = keep_session(building, date, session, text, counts)
+            kept.append(cell)
+            named.update(CELL.fullmatch(text).group("holder", "loser"))
+            is_refused |= holder in listed and not can_take(listed[holder], date, session["hours"])
+
+    on_chart = [name for name in door.names if name in named or name not in door.added]
+    opening, from_zero, from_old = copy_of(carried.counts), set(), set()
+    for is_popular in [True, False]:
+        opening.update({(name, is_popular): door.opening[name, is_popular].copy() for name in on_chart})
+    closing = copy_of(opening)
+    closing.update({key: count for key, count in counts.items() if key[0] in on_chart})
+    for name in listed.keys() - on_chart:
+        like = listed[name].get("starts_like", name)
+        source = counts if like in on_chart else carried.counts
+        if like not in on_chart:
+            like = name if name in carried.last_year else like
+            is_refused |= "starts_like" in listed[name] and like not in carried.known
+            if like not in carried.last_year:
+                (from_old if like in carried.known else from_zero).add(name)
+        for is_popular in [True, False]:
+            opening[name, is_popular] = source[like, is_popular].copy()
+            closing[name, is_popular] = source[like, is_popular].copy()
+
+    saved = pathlib.Path(f"{year}.json").read_bytes()
+    result = run(building, year, "--amend", f"{year}.json", "--keep-until", str(until))
+    if is_refused:
+        assert (result.returncode, result.stdout) == (1, "") and pathlib.Path(f"{year}.json").read_bytes() == saved
+        return door
+
+    assert result.returncode == 0, result.stderr
+    assert result.stdout.splitlines()[1] == f"Amended, and kept until {until}"
+    audit_warnings(result.stderr, from_zero, from_old)
+    cells = list(sessions_on(building, result.stdout, year))
+    assert [text for _, _, text in cells[:len(kept)]] == kept
+    for date, session, text in cells[len(kept):]:
+        audit_session(building, date, session, text, closing)
+    names = list(listed) + [name for name in on_chart if name not in listed]
+    audit_tallies(result.stdout, names, opening, closing)
+    added = {name for name in names if name in door.added or name not in on_chart}
+    return Door(result.stdout, names, added, opening, closing)
+
+
+def audit_amendments(building, year, door, carried, everybody, times):
+    """Amends the year again and again, and returns its last chart and the households that stayed."""
+    dates = [date for date, _ in read_chart(door.report, year)]
+    fresh, stayed = door, door.names
+    door = audit_amendment(building, year, random.choice(dates), door, carried)
+    assert door.report.splitlines()[2:] == fresh.report.splitlines()[1:]
+
+    for _ in range(times):
+        households = [dict(household) for household in random.sample(everybody, len(everybody) - random.randint(0, 6))]
+        for household in households[:5]:
+            if random.random() < 0.4:
+                household["starts_like"] = random.choice(door.names + [random.choice(everybody)["name"]])
+            if random.random() < 0.1:
+                household["never"] = [random_when([year])]
+        closures = random.sample(building["closures"], len(building["closures"]) - 1) + [{**random_when([year]), "reason": "Leak"}]
+        changed = {**building, "households": households, "closures": closures}
+        until = random.choice([dates[0], dates[-1], *random.sample(dates, 6)])
+        amended = audit_amendment(changed, year, until, door, carried)
+        if amended is not door:
+            door, stayed = amended, [household["name"] for household in households]
+    return door, stayed
+
+
+def audit(building, years, households_by_year=None, amendments=0):
     counts, known, last_year, carry = collections.defaultdict(collections.Counter), set(), set(), []
+    everybody = building["households"]
     for year in years:
         if households_by_year:
             building["households"] = households_by_year[year]
+        carried = Carried(copy_of(counts), set(known), last_year)
         from_zero, from_old = move_in(building, known, last_year, counts) if carry else (set(), set())
         last_year = {household["name"] for household in building["households"]}
         known |= last_year
         random.shuffle(building["households"])  # A tally has to follow the name.
-        with open("building.json", "w") as file:
-            json.dump(building, file)
-        command = [os.environ["PROGRAM"], "building.json", str(year), *carry, "--save", f"{year}.json"]
-        result = subprocess.run(command, capture_output=True, encoding="utf-8")
+        result = run(building, year, *carry)
         assert result.returncode == 0, result.stderr
         audit_warnings(result.stderr, from_zero, from_old)
         carry = ["--carry", f"{year}.json"]
 
         report, before = result.stdout, copy_of(counts)
-        for date, cells in read_chart(report, year):
-            for session in building["sessions"]:
-                if WEEKDAYS[date.weekday()] in session["days"]:
-                    audit_session(building, date, session, cells.pop(session["hours"]), counts)
-            assert not any(cells.values()), (date, cells)
-        audit_tallies(report, building, before, counts)
+        for date, session, text in sessions_on(building, report, year):
+            audit_session(building, date, session, text, counts)
+        names = [household["name"] for household in building["households"]]
+        audit_tallies(report, names, before, counts)
+
+        if amendments:
+            door, stayed = audit_amendments(building, year, Door(report, names, set(), before, counts), carried, everybody, amendments)
+            counts, known, last_year = door.closing, known | set(door.names), set(stayed)
 
     for year in years:
         os.remove(f"{year}.json")  # The next building starts afresh.
@@ -182,7 +295,7 @@ for size in [1, 2, 3, 5, 7, 12, 20, 30]:
     audit(random_building(size, random.choice([3, 4, 6]), three_years), three_years)
 
 # This is far more than share one laundry room: 300 households, and sessions round the clock.
-audit(random_building(300, 1, [2028]), [2028])
+audit(random_building(300, 1, [2028]), [2028], amendments=1)
 
 # Berg is away for a year and comes back. Dahl starts from zero, Ek like Berg who has just left, and
 # Farah like Chen who stays. In the last year, Ek and Farah go on from their own tallies.
@@ -197,3 +310,10 @@ for _ in range(4):
     building = random_building(6, 6, years)
     building["closures"].append({"days": ["friday"], "reason": "Cleaning"})
     audit(building, years, random_moves(building["households"], years))
+
+# Each year is amended several times, for moves, closures and wishes, before it's carried into the next.
+for _ in range(3):
+    years = range(2026, 2030)
+    building = random_building(7, 6, years)
+    building["closures"].append({"days": ["friday"], "reason": "Cleaning"})
+    audit(building, years, random_moves(building["households"], years), amendments=6)
