@@ -25,82 +25,180 @@ Mistake is Shown {
 // `from_carried` has the new households that open as they would in a run with --carry.
 pub data Amended { plan: Plan, from_carried: List<Household> }
 
-// A household on the saved chart, with its tally at the end of the kept sessions.
-data Known { key: Text, member: Member, standing: Tally }
-
 pub fn amend(
   saved: Door,
   until: time.Date,
   sessions: [Session],
   households: [Household],
 ) -> Amended {
+  proved require door.have_different_names(saved.members), building.have_different_keys(households)
+  proved require timetable.are_in_order(sessions)
+  claim if succeeds {
+    result.plan.is_amended and identical(result.plan.carried, saved.carried)
+  }
+
+  claim if succeeds {
+    result.plan.rota.entries.map(entry => entry.session) == sessions
+  }
+
+  claim if succeeds { are_seated(result.plan.members, households, saved, until) }
+  claim if succeeds { door.have_different_names(result.plan.members) }
+  claim if succeeds { keeps_every_turn(result.plan, saved, until) }
+  claim if succeeds { deals_the_rest(result.plan, households, until) }
+  claim if succeeds {
+    every entry in result.plan.rota.entries { is_wanted(entry, households) }
+  }
+
+  claim if succeeds {
+    rota.adds_up(
+      door.openings(result.plan.members),
+      result.plan.rota.entries,
+      result.plan.rota.closing,
+    )
+  }
+
+  claim if succeeds {
+    every household in households {
+      if is_from_carried(household, saved, until) { result.from_carried.has(household) }
+    }
+  }
+
   check_sessions(saved, sessions)
-  kept_count = sessions.find_where(session => session.day.date > until) else sessions.size
+  kept_count = count_through(until, sessions)
   kept = saved.turns[..kept_count].map(turn => turn.outcome)
   standing = rota.keep(sessions[..kept_count], kept, door.openings(saved.members)).closing
-  known = known_of(saved.members, kept, standing)
 
-  carried = saved.carried else Carried {}
-  members =
-    households.map(household => member_for(household, known, carried)) + leavers(known, households)
-  dealt = rota.redeal(
-    sessions,
-    renumbered(kept, saved.members, members),
-    households,
-    door.openings(members),
-  )
+  roster = Roster { saved, until, keys: keys_on_chart(saved, until), standing }
+  members = roster.members_for(households)
+  outcomes = renumbered(kept, saved.members, members)
+  dealt = rota.redeal(sessions, outcomes, households, door.openings(members))
   check_wishes(dealt.entries[..kept_count], households)
   Amended {
     plan: Plan { carried: saved.carried, members, rota: dealt, is_amended: true },
-    from_carried: households.filter(household => opens_from_carried(household, known)),
+    from_carried: households.filter(household => roster.opens_from_carried(household)),
   }
 }
 
 fn check_sessions(saved: Door, sessions: [Session]) {
+  claim succeeds
+    == (saved.turns.size == sessions.size
+      and every at, turn in saved.turns { turn.is_for(sessions[at]) })
+
   if saved.turns.size != sessions.size { fail Mistake.other_sessions }
   for at, turn in saved.turns {
     if not turn.is_for(sessions[at]) { fail Mistake.other_sessions }
   }
 }
 
-// Leaves out a household that an amendment added, unless a kept session names it.
-fn known_of(members: [Member], kept: [Outcome], standing: [Tally]) -> List<Known> {
-  var known = List<Known>()
-  for who, member in members {
-    if member.is_added and not kept.any(outcome => outcome.named() == who) { continue }
-    known.push(Known { key: unicode.name_key(member.name), member, standing: standing[who] })
+fn count_through(until: time.Date, sessions: [Session]) -> Size {
+  proved require timetable.are_in_order(sessions)
+  claim result <= sessions.size
+  claim every at, session in sessions { (at < result) == (session.day.date <= until) }
+
+  sessions.find_where(session => session.day.date > until) else sessions.size
+}
+
+// Returns each saved member's name key, or none if it's treated as never added.
+fn keys_on_chart(saved: Door, until: time.Date) -> List<Text?> {
+  claim are_keys_of(result, saved, until)
+
+  var keys = List<Text?>()
+  for who, member in saved.members {
+    is_known = not member.is_added
+      or saved.turns.any(turn => turn.date <= until and turn.outcome.named() == who)
+    keys.push(if is_known { unicode.name_key(member.name) } else { none })
   }
 
-  known
+  keys
 }
 
-fn find(known: [Known], name: Str) -> read Known? {
-  key = unicode.name_key(name)
-  known.first_where(one => one.key == key)
+// The households on the saved chart. `standing` has their tallies at the end of `until`.
+type Roster { saved: read Door, until: time.Date, keys: List<Text?>, standing: List<Tally> }
+  claim door.have_different_names(@saved.members)
+  claim are_keys_of(@keys, @saved, @until)
+
+fn Roster.find(self, name: Str) -> Size? { @keys.find(unicode.name_key(name)) }
+
+fn Roster.members_for(self, households: [Household]) -> List<Member> {
+  proved require building.have_different_keys(households)
+  claim if succeeds { are_seated(result, households, @saved, @until) }
+  claim if succeeds { door.have_different_names(result) }
+
+  var listed = List<Member>()
+  for at, household in households {
+    invariant listed.size == at
+      and every who in 0..at { is_member_for(listed[who], households[who], @saved, @until) }
+
+    listed.push(@member_for(household))
+  }
+
+  listed + @leavers(households)
 }
 
-fn member_for(household: Household, known: [Known], carried: Carried) -> Member {
+fn Roster.member_for(self, household: Household) -> Member {
+  claim if succeeds { is_member_for(result, household, @saved, @until) }
+
   name = household.name
-  if find(known, name) is some(own) { return Member { ..own.member, name } }
-  if household.starts_like is some(other) and find(known, other) is some(like) {
-    return Member { name, opening: like.standing, is_added: true }
+  if @find(name) is some(own) { return Member { ..@saved.members[own], name } }
+  if household.starts_like is some(other) and @find(other) is some(like) {
+    return Member { name, opening: @standing[like], is_added: true }
   }
 
-  Member { name, opening: ledger.opening_tally(carried, household), is_added: true }
+  opening = ledger.opening_tally(@saved.carried else Carried {}, household)
+  Member { name, opening, is_added: true }
 }
 
-fn opens_from_carried(household: Household, known: [Known]) -> Bool {
-  find(known, household.name) is none
-    and not (household.starts_like is some(other) and find(known, other) is not none)
+fn Roster.opens_from_carried(self, household: Household) -> Bool {
+  claim result == is_from_carried(household, @saved, @until)
+
+  @find(household.name) is none
+    and not (household.starts_like is some(other) and @find(other) is not none)
 }
 
-fn leavers(known: [Known], households: [Household]) -> List<Member> {
+fn Roster.leavers(self, households: [Household]) -> List<Member> {
+  claim door.have_different_names(result)
+  claim every member in result {
+    any who, before in @saved.members {
+      has_left(who, households, @saved, @until) and identical(member, before)
+    }
+  }
+
+  claim every who, before in @saved.members {
+    if has_left(who, households, @saved, @until) {
+      any member in result { identical(member, before) }
+    }
+  }
+
   listed = households.map(household => unicode.name_key(household.name))
-  known.filter(one => not listed.has(one.key)).map(one => one.member)
+  var leavers = List<Member>()
+  for at, member in @saved.members {
+    invariant door.have_different_names(leavers)
+    invariant every leaver in leavers {
+      any who in 0..at {
+        has_left(who, households, @saved, @until) and identical(leaver, @saved.members[who])
+      }
+    }
+
+    invariant every who in 0..at {
+      if has_left(who, households, @saved, @until) {
+        any leaver in leavers { identical(leaver, @saved.members[who]) }
+      }
+    }
+
+    if @keys[at] is some(key) and not listed.has(key) { leavers.push(member) }
+  }
+
+  leavers
 }
 
 // Turns positions among the members `before` into positions among those `after`.
 fn renumbered(outcomes: [Outcome], before: [Member], after: [Member]) -> List<Outcome> {
+  claim result.size == outcomes.size
+  claim every at, outcome in outcomes {
+    have_same_name(outcome, before, result[at], after)
+      and (outcome is :made_up(_)) == (result[at] is :made_up(_))
+  }
+
   keys = after.map(member => unicode.name_key(member.name))
   positions = before.map(member => keys.find(unicode.name_key(member.name)))
   outcomes.map(outcome => {
@@ -117,10 +215,132 @@ fn renumbered(outcomes: [Outcome], before: [Member], after: [Member]) -> List<Ou
 
 // A household that has left has no wishes.
 fn check_wishes(kept: [Entry], households: [Household]) {
+  claim succeeds == every entry in kept { is_wanted(entry, households) }
+
   for entry in kept {
     who = entry.outcome.holder() else continue
     household = households.get(who) else continue
     Session { day, hours, .. } = entry.session
     if not household.accepts(day, hours) { fail Mistake.ruled_out(household.name, day.date, hours) }
+  }
+}
+
+// The rest of this file states the rules, for the claims above.
+spec fn is_on_chart(who: Int, saved: Door, until: time.Date) -> Bool {
+  0 <= who < saved.members.size
+    and (not saved.members[who].is_added
+      or any turn in saved.turns { turn.date <= until and turn.outcome.named() == who })
+}
+
+spec fn has_left(who: Int, households: [Household], saved: Door, until: time.Date) -> Bool {
+  is_on_chart(who, saved, until) and every household in households {
+    not ledger.is_same_name(household.name, saved.members[who].name)
+  }
+}
+
+spec fn has_name_on_chart(name: Str, saved: Door, until: time.Date) -> Bool {
+  any who, member in saved.members {
+    is_on_chart(who, saved, until) and ledger.is_same_name(member.name, name)
+  }
+}
+
+spec fn are_keys_of(keys: [Text?], saved: Door, until: time.Date) -> Bool {
+  keys.size == saved.members.size and every who, member in saved.members {
+    if is_on_chart(who, saved, until) {
+      keys[who] == unicode.name_key(member.name)
+    } else {
+      keys[who] is none
+    }
+  }
+}
+
+pub spec fn is_from_carried(household: Household, saved: Door, until: time.Date) -> Bool {
+  not has_name_on_chart(household.name, saved, until)
+    and not (household.starts_like is some(other) and has_name_on_chart(other, saved, until))
+}
+
+spec fn is_member_for(member: Member, household: Household, saved: Door, until: time.Date) -> Bool {
+  member.name == household.name
+    and (every who, before in saved.members {
+      if is_on_chart(who, saved, until) and ledger.is_same_name(before.name, household.name) {
+        identical(member.opening, before.opening) and member.is_added == before.is_added
+      }
+    })
+    and (member.is_added or has_name_on_chart(household.name, saved, until))
+    and if is_from_carried(household, saved, until) {
+      ledger.opens_with(member.opening, household, saved.carried else Carried {})
+    }
+}
+
+// The listed households come first. Everybody on the saved chart is still there with the same
+// opening tally, and nobody else is.
+spec fn are_seated(
+  members: [Member],
+  households: [Household],
+  saved: Door,
+  until: time.Date,
+) -> Bool {
+  households.size <= members.size
+    and (every who, household in households {
+      is_member_for(members[who], household, saved, until)
+    })
+    and (every who, before in saved.members {
+      if is_on_chart(who, saved, until) {
+        any member in members {
+          ledger.is_same_name(member.name, before.name)
+            and identical(member.opening, before.opening)
+        }
+      }
+    })
+    and every at in households.size..members.size {
+      any who, before in saved.members {
+        is_on_chart(who, saved, until) and identical(members[at], before)
+      }
+    }
+}
+
+spec fn have_same_name(
+  outcome: Outcome,
+  members: [Member],
+  other: Outcome,
+  others: [Member],
+) -> Bool {
+  who = outcome.named() else return other is :unclaimed
+  other.named() is some(now)
+    and who < members.size
+    and now < others.size
+    and ledger.is_same_name(members[who].name, others[now].name)
+}
+
+// Through `until`, each session has the name that it had, and that household loses it exactly when
+// it's closed. It makes up for a loss exactly when it did before and one of its kind is still owed.
+spec fn keeps_every_turn(plan: Plan, saved: Door, until: time.Date) -> Bool {
+  entries = plan.rota.entries
+  saved.turns.size == entries.size and every at, turn in saved.turns {
+    turn.is_for(entries[at].session)
+      and if turn.date <= until {
+        have_same_name(turn.outcome, saved.members, entries[at].outcome, plan.members)
+          and rota.is_settled(
+            entries[..at],
+            entries[at],
+            turn.outcome is :made_up(_),
+            door.openings(plan.members),
+          )
+      }
+  }
+}
+
+spec fn deals_the_rest(plan: Plan, households: [Household], until: time.Date) -> Bool {
+  entries = plan.rota.entries
+  every at, entry in entries {
+    if entry.session.day.date > until {
+      rota.is_dealt_after(entries[..at], entry, households, door.openings(plan.members))
+    }
+  }
+}
+
+spec fn is_wanted(entry: Entry, households: [Household]) -> Bool {
+  if entry.outcome.holder() is some(who) and who < households.size {
+    households[who].can_take(entry.session.day, entry.session.hours)
   }
 }

@@ -65,6 +65,7 @@ pub type Building {
   claim are_apart(@slots)
   claim are_in_dealing_order(@slots)
   claim have_different_names(@households)
+  claim have_different_keys(@households)
 
 pub spec fn are_apart(slots: [Slot]) -> Bool {
   every later in 0..slots.size {

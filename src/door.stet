@@ -51,7 +51,7 @@ fn turn_of(entry: Entry) -> Turn {
 pub fn Plan.to_ledger(self, year: Year, households: [Household]) -> Ledger {
   require households.size <= @members.size == @rota.closing.size
   proved require building.have_different_names(households)
-  proved require building.have_different_names(as_households(@members[households.size..]))
+  proved require have_different_names(@members)
   claim result.year == year and result.is_carried == (@carried is not none)
   claim identical(
     result.carried(),
@@ -75,7 +75,7 @@ pub fn Plan.to_ledger(self, year: Year, households: [Household]) -> Ledger {
 // Those that left during the year are handed on like those that left before it.
 fn Plan.carried_with_leavers(self, listed: Size) -> Carried {
   require listed <= @members.size == @rota.closing.size
-  proved require building.have_different_names(as_households(@members[listed..]))
+  proved require have_different_names(@members)
 
   carried = @carried else Carried {}
   leavers = as_households(@members[listed..])

@@ -134,6 +134,10 @@ spec fn is_old(name: Str, carried: Carried) -> Bool {
     and any absentee in carried.absent { is_same_name(absentee, name) }
 }
 
+pub spec fn opens_with_old_tally(household: Household, carried: Carried) -> Bool {
+  not stays(household, carried) and is_old(household.starts_like else household.name, carried)
+}
+
 pub spec fn is_up_to_date(tally: Tally, carried: Carried) -> Bool {
   any name, own in carried.tallies { identical(own, tally) and not is_old(name, carried) }
 }
@@ -161,6 +165,8 @@ pub spec fn is_zero(tally: Tally) -> Bool {
 }
 
 pub fn opening_tally(carried: Carried, household: Household) -> Tally {
+  claim if succeeds { opens_with(result, household, carried) }
+
   name = tally_name(carried, household)
   if find_tally(carried.tallies, name) is some(tally) { return tally }
   if household.starts_like is some(other) {
@@ -203,16 +209,14 @@ pub fn starts_from_zero(carried: Map<Text, Tally>, household: Household) -> Bool
 }
 
 pub fn starts_from_old_tally(carried: Carried, household: Household) -> Bool {
-  claim result
-    == (not stays(household, carried)
-      and is_old(household.starts_like else household.name, carried))
+  claim result == opens_with_old_tally(household, carried)
 
   has_old_tally(carried, tally_name(carried, household))
 }
 
 pub proof fn no_old_tally_is_missed(carried: Carried, household: Household, tally: Tally) {
   require opens_with(tally, household, carried)
-  claim is_zero(tally) or is_up_to_date(tally, carried) or starts_from_old_tally(carried, household)
+  claim is_zero(tally) or is_up_to_date(tally, carried) or opens_with_old_tally(household, carried)
 }
 
 // Returns what a year hands to the next.

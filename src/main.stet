@@ -71,7 +71,7 @@ fn read_start(carry: cli.File?, house: Building, year: almanac.Year) -> Start {
 
   claim if succeeds and result.carried is some(carried) {
     every household in house.households {
-      if ledger.starts_from_old_tally(carried, household) {
+      if ledger.opens_with_old_tally(household, carried) {
         warn_of_old_tally(household.name) called
       }
     }
@@ -100,7 +100,7 @@ fn read_start(carry: cli.File?, house: Building, year: almanac.Year) -> Start {
   prove every who, household in house.households {
     ledger.is_zero(opening[who])
       or ledger.is_up_to_date(opening[who], carried)
-      or ledger.starts_from_old_tally(carried, household)
+      or ledger.opens_with_old_tally(household, carried)
   } by {
     ledger.no_old_tally_is_missed(carried, household, opening[who])
   }
@@ -111,7 +111,7 @@ fn read_start(carry: cli.File?, house: Building, year: almanac.Year) -> Start {
 
 fn warn_of_openings(carried: Carried, households: [Household]) {
   claim every household in households {
-    if ledger.starts_from_old_tally(carried, household) { warn_of_old_tally(household.name) called }
+    if ledger.opens_with_old_tally(household, carried) { warn_of_old_tally(household.name) called }
   }
 
   for household in households {
@@ -198,7 +198,12 @@ fn deal_year(options: Options, house: Building, sessions: [Session]) -> Plan {
       and every who, household in house.households { result.members[who].name == household.name }
   }
 
-  claim if succeeds { (result.carried is not none) == (options.carry is not none) }
+  claim if succeeds {
+    (result.carried is not none) == (options.carry is not none) and not result.is_amended
+  }
+
+  claim if succeeds { door.have_different_names(result.members) }
+  claim rota.deal.calls.size <= 1
 
   Start { carried, opening } = read_start(options.carry, house, options.year)
   members = List.filled_by(opening.size, who => Member {
@@ -213,6 +218,15 @@ fn deal_year(options: Options, house: Building, sessions: [Session]) -> Plan {
 data Original { file: cli.File, source: List<u8>, until: time.Date }
 
 fn read_original(options: Options) -> Original? {
+  claim if succeeds { (result is not none) == (options.amend is not none) }
+  claim if succeeds and result is some(original) {
+    identical(options.amend, original.file)
+      and options.keep_until == original.until
+      and any io.read(path, _) returned source {
+        path == original.file.path() and source == original.source
+      }
+  }
+
   (file, until) = (try options.amend, try options.keep_until)
   source = io.read(file.path()) catch e { fail Failure { message: "{e}" } }
   Original { file, source, until }
@@ -224,6 +238,35 @@ fn amend_year(
   house: Building,
   sessions: [Session],
 ) -> Plan {
+  proved require timetable.are_in_order(sessions)
+  claim rota.deal.calls.size <= 1
+  claim before amendment.amend(saved, until, given, households) {
+    until == original.until
+      and given == sessions
+      and households == house.households
+      and door.read(original.source, year) returns read
+      and identical(saved, read)
+  }
+
+  claim if succeeds {
+    last amendment.amend returned amended and identical(result, amended.plan)
+  }
+
+  claim if succeeds {
+    result.is_amended and door.have_different_names(result.members)
+  }
+
+  claim if succeeds {
+    any amendment.amend(saved, until, _, _) returned _ {
+      every household in house.households {
+        if amendment.is_from_carried(household, saved, until)
+            and ledger.opens_with_old_tally(household, saved.carried else Carried {}) {
+          warn_of_old_tally(household.name) called
+        }
+      }
+    }
+  }
+
   Original { file, source, until } = original
   saved = door.read(source, year) catch e { fail Failure { message: "{file}: {e}" } }
   amended = amendment.amend(saved, until, sessions, house.households) catch e {
@@ -235,6 +278,32 @@ fn amend_year(
 }
 
 fn plan_year(options: Options, original: Original?, house: Building, sessions: [Session]) -> Plan {
+  proved require timetable.are_in_order(sessions)
+  claim rota.deal.calls.size <= 1
+  claim before deal_year(asked, read, given) {
+    original is none and identical(asked, options) and identical(read, house) and given == sessions
+  }
+
+  claim before amend_year(amended, year, read, given) {
+    identical(original, amended)
+      and year == options.year
+      and identical(read, house)
+      and given == sessions
+  }
+
+  claim if succeeds and original is none {
+    (result.carried is not none) == (options.carry is not none)
+  }
+
+  claim if succeeds {
+    (last deal_year returned dealt and identical(result, dealt))
+      or (last amend_year returned amended and identical(result, amended))
+  }
+
+  claim if succeeds {
+    result.is_amended == (original is not none) and door.have_different_names(result.members)
+  }
+
   if original is some(given) { return amend_year(given, options.year, house, sessions) }
   deal_year(options, house, sessions)
 }
@@ -244,6 +313,11 @@ fn run(options: Options) {
   claim rota.deal.calls.size <= 1
   claim before read_building(file) { identical(file, options.building) }
   claim before almanac.days_of(year) { year == options.year }
+  claim before read_original(asked) { identical(asked, options) }
+  claim before plan_year(_, original, _, _) {
+    last read_original returned read and identical(read, original)
+  }
+
   claim before plan_year(asked, _, dealt_house, sessions) {
     identical(asked, options) and any timetable.sessions_of(house, days) returned laid_out {
       sessions == laid_out
@@ -260,6 +334,14 @@ fn run(options: Options) {
     last plan_year returned plan
       and last read_building returned house
       and identical(saved, plan.to_ledger(options.year, house.households))
+  }
+
+  claim before save(_, saved, _) {
+    saved.year == options.year and saved.is_amended() == (options.amend is not none)
+  }
+
+  claim before save(_, saved, _) {
+    options.amend is not none or saved.is_carried == (options.carry is not none)
   }
 
   claim before save(path, _, _) { options.save is some(file) and path == file.path() }

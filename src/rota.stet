@@ -76,6 +76,8 @@ pub fn redeal(
 
   kept = keep(sessions[..saved.size], saved, opening)
   rest = deal(sessions[saved.size..], households, kept.closing[..households.size])
+  proof totals_join(opening, kept, rest, households)
+  proof fairness_joins(opening, kept, rest, households)
   Rota {
     entries: kept.entries + rest.entries,
     closing: rest.closing + kept.closing[households.size..],
@@ -310,38 +312,54 @@ spec fn is_fair_after(
   }
 }
 
-pub spec fn are_kept(entries: [Entry], saved: [Outcome], opening: [Tally]) -> Bool {
+spec fn are_kept(entries: [Entry], saved: [Outcome], opening: [Tally]) -> Bool {
   entries.size == saved.size and every at in 0..entries.size {
-    is_kept_after(entries[..at], entries[at], saved[at], opening)
+    entries[at].outcome.named() == saved[at].named()
+      and is_settled(entries[..at], entries[at], saved[at] is :made_up(_), opening)
   }
 }
 
-// The household on the saved chart has the session if it's open, and loses it if it's closed. It
-// makes up for a loss exactly when it did before and the household is still owed one of that kind.
-spec fn is_kept_after(earlier: [Entry], entry: Entry, saved: Outcome, opening: [Tally]) -> Bool {
-  match saved {
-    :unclaimed => entry.outcome is :unclaimed
-    :given(who) | :made_up(who) | :lost(who) => {
+// The household that's named has the session if it's open, and loses it if it's closed. It makes
+// up for a loss exactly when it did before and the household is still owed one of that kind.
+pub spec fn is_settled(
+  earlier: [Entry],
+  entry: Entry,
+  was_made_up: Bool,
+  opening: [Tally],
+) -> Bool {
+  is_open = entry.session.closed_for is none
+  match entry.outcome {
+    :given(who) | :made_up(who) => {
       if who >= opening.size { return false }
-      if entry.session.closed_for is not none { return entry.outcome == :lost(who) }
       is_owed = recount(opening[who], earlier, who, entry.session.is_popular).owed() > 0
-      entry.outcome
-        == if saved is :made_up(_) and is_owed { Outcome.made_up(who) } else { Outcome.given(who) }
+      is_open and (entry.outcome is :made_up(_)) == (was_made_up and is_owed)
     }
+    :lost(_) => not is_open
+    :unclaimed => true
   }
 }
 
-// From `first` on, the usual rules hold among `households`, and all of the earlier entries count.
-pub spec fn are_dealt_from(
+spec fn are_dealt_from(
   first: Int,
   entries: [Entry],
   households: [Household],
   opening: [Tally],
 ) -> Bool {
-  first >= 0 and households.size <= opening.size and every at in first..entries.size {
-    respects_wishes(entries[at], households)
-      and is_fair_after(entries[..at], entries[at], households, opening[..households.size])
+  first >= 0 and every at in first..entries.size {
+    is_dealt_after(entries[..at], entries[at], households, opening)
   }
+}
+
+// The usual rules hold among `households`, and all of the earlier entries count, kept or not.
+pub spec fn is_dealt_after(
+  earlier: [Entry],
+  entry: Entry,
+  households: [Household],
+  opening: [Tally],
+) -> Bool {
+  households.size <= opening.size
+    and respects_wishes(entry, households)
+    and is_fair_after(earlier, entry, households, opening[..households.size])
 }
 
 spec fn agrees(count: Count, recounted: Recount) -> Bool {
@@ -352,5 +370,61 @@ pub spec fn adds_up(opening: [Tally], entries: [Entry], closing: [Tally]) -> Boo
   closing.size == opening.size and every who in 0..opening.size {
     agrees(closing[who].popular, recount(opening[who], entries, who, true))
       and agrees(closing[who].ordinary, recount(opening[who], entries, who, false))
+  }
+}
+
+proof fn counting_goes_on(
+  opening: Tally,
+  middle: Tally,
+  first: [Entry],
+  second: [Entry],
+  who: Int,
+) {
+  require agrees(middle.popular, recount(opening, first, who, true))
+  require agrees(middle.ordinary, recount(opening, first, who, false))
+  claim recount(opening, first + second, who, true) == recount(middle, second, who, true)
+  claim recount(opening, first + second, who, false) == recount(middle, second, who, false)
+}
+
+proof fn totals_join(opening: [Tally], kept: Rota, rest: Rota, households: [Household]) {
+  require households.size <= opening.size, adds_up(opening, kept.entries, kept.closing)
+  require adds_up(kept.closing[..households.size], rest.entries, rest.closing)
+  require every entry in rest.entries { respects_wishes(entry, households) }
+  claim adds_up(
+    opening,
+    kept.entries + rest.entries,
+    rest.closing + kept.closing[households.size..],
+  )
+
+  (entries, closing) = (kept.entries + rest.entries, rest.closing + kept.closing[households.size..])
+  prove every who in 0..opening.size {
+    agrees(closing[who].popular, recount(opening[who], entries, who, true))
+      and agrees(closing[who].ordinary, recount(opening[who], entries, who, false))
+  } by {
+    counting_goes_on(opening[who], kept.closing[who], kept.entries, rest.entries, who)
+  }
+}
+
+proof fn fairness_joins(opening: [Tally], kept: Rota, rest: Rota, households: [Household]) {
+  require households.size <= opening.size, adds_up(opening, kept.entries, kept.closing)
+  require is_fair(rest.entries, households, kept.closing[..households.size])
+  require every entry in rest.entries { respects_wishes(entry, households) }
+  claim are_dealt_from(kept.entries.size, kept.entries + rest.entries, households, opening)
+
+  (entries, first) = (kept.entries + rest.entries, kept.entries.size)
+  prove every at in first..entries.size {
+    is_fair_after(entries[..at], entries[at], households, opening[..households.size])
+  } by {
+    earlier = rest.entries[..at - first]
+    prove entries[..at] == kept.entries + earlier
+    prove is_fair_after(earlier, entries[at], households, kept.closing[..households.size])
+    prove every who in 0..households.size {
+      recount(opening[who], entries[..at], who, true)
+          == recount(kept.closing[who], earlier, who, true)
+        and recount(opening[who], entries[..at], who, false)
+          == recount(kept.closing[who], earlier, who, false)
+    } by {
+      counting_goes_on(opening[who], kept.closing[who], kept.entries, earlier, who)
+    }
   }
 }
