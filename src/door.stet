@@ -26,6 +26,11 @@ fn as_households(members: [Member]) -> List<Household> {
 // households in their order, and then any that have left during the year.
 pub data Plan { carried: Carried?, members: List<Member>, rota: Rota, is_amended: Bool = false }
 
+pub spec fn Plan.lists(self, households: [Household]) -> Bool {
+  households.size <= @members.size
+    and every who, household in households { @members[who].name == household.name }
+}
+
 pub fn Plan.names(self) -> List<Text> { @members.map(member => "{member.name}") }
 
 // A session as it's saved. Its closure is left out, since that comes from the building file.
@@ -49,8 +54,8 @@ fn turn_of(entry: Entry) -> Turn {
 }
 
 pub fn Plan.to_ledger(self, year: Year, households: [Household]) -> Ledger {
-  require households.size <= @members.size == @rota.closing.size
-  proved require building.have_different_names(households)
+  require @members.size == @rota.closing.size
+  proved require building.have_different_names(households), @lists(households)
   proved require have_different_names(@members)
   claim result.year == year and result.is_carried == (@carried is not none)
   claim identical(
@@ -61,6 +66,12 @@ pub fn Plan.to_ledger(self, year: Year, households: [Household]) -> Ledger {
       @rota.closing[..households.size],
     ),
   )
+
+  // Each member's closing tally is saved, and it's old next year exactly if the household has left.
+  claim every who, member in @members {
+    identical(result.tallies.get(member.name), @rota.closing[who])
+      and ledger.is_old(member.name, result.carried()) == (who >= households.size)
+  }
 
   claim result.door is some(door) and is_record_of(door, self)
 

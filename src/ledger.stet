@@ -129,7 +129,7 @@ spec fn stays(household: Household, carried: Carried) -> Bool {
 }
 
 // A tally is old if its household wasn't in the building when the ledger's year was dealt.
-spec fn is_old(name: Str, carried: Carried) -> Bool {
+pub spec fn is_old(name: Str, carried: Carried) -> Bool {
   has_tally(name, carried.tallies)
     and any absentee in carried.absent { is_same_name(absentee, name) }
 }

@@ -195,7 +195,7 @@ fn deal_year(options: Options, house: Building, sessions: [Session]) -> Plan {
       and identical(result.rota, dealt)
       and identical(result.carried, start.carried)
       and identical(door.openings(result.members), start.opening)
-      and every who, household in house.households { result.members[who].name == household.name }
+      and result.lists(house.households)
   }
 
   claim if succeeds {
@@ -249,7 +249,9 @@ fn amend_year(
   }
 
   claim if succeeds {
-    last amendment.amend returned amended and identical(result, amended.plan)
+    last amendment.amend returned amended
+      and identical(result, amended.plan)
+      and result.lists(house.households)
   }
 
   claim if succeeds {
@@ -295,6 +297,7 @@ fn plan_year(options: Options, original: Original?, house: Building, sessions: [
     (result.carried is not none) == (options.carry is not none)
   }
 
+  claim if succeeds { result.lists(house.households) }
   claim if succeeds {
     (last deal_year returned dealt and identical(result, dealt))
       or (last amend_year returned amended and identical(result, amended))

@@ -1,7 +1,11 @@
 // What a resident can count on, from the building to the dealt year. These lemmas join the claims
 // of the timetable and the dealing, so that nothing is lost between the two. No code calls them.
+import time
 import ./almanac { Day }
+import ./amendment
 import ./building { Building, Slot }
+import ./door { Door, Plan }
+import ./ledger
 import ./rota { Entry, Tally }
 import ./timetable { Session }
 
@@ -128,5 +132,71 @@ proof fn dealt_in_order_of_time(entries: [Entry], at: Int, opening: Tally, who: 
   until = entries[at].session
   prove every other, entry in entries {
     if entry.session.is_popular { starts_before(entry.session, until) == (other < at) }
+  }
+}
+
+fn amended_year(house: Building, days: [Day], saved: Door, until: time.Date) -> Plan {
+  proved require almanac.is_in_order(days), door.have_different_names(saved.members)
+
+  amendment.amend(saved, until, timetable.sessions_of(house, days), house.households).plan
+}
+
+pub proof fn amended_room_is_never_shared(
+  house: Building,
+  days: [Day],
+  saved: Door,
+  until: time.Date,
+  day: Day,
+  minute: Int,
+  me: Int,
+  neighbor: Int,
+) {
+  require almanac.is_in_order(days), door.have_different_names(saved.members), me != neighbor
+  claim if amended_year(house, days, saved, until) returns plan {
+    not (has_room(plan.rota.entries, me, day, minute)
+      and has_room(plan.rota.entries, neighbor, day, minute))
+  }
+}
+
+pub proof fn no_amended_minute_is_unwanted_or_closed(
+  house: Building,
+  days: [Day],
+  saved: Door,
+  until: time.Date,
+  day: Day,
+  minute: Int,
+  me: Int,
+) {
+  require almanac.is_in_order(days), door.have_different_names(saved.members)
+  claim if amended_year(house, days, saved, until) returns plan
+      and has_room(plan.rota.entries, me, day, minute) {
+    not is_closed(house, day, minute)
+      and not (house.households.get(me) is some(household) and household.rules_out(day, minute))
+  }
+}
+
+// I'm known by my name here, and the session by its date and a minute of it, and not by positions.
+pub proof fn my_session_stays_mine(
+  house: Building,
+  days: [Day],
+  saved: Door,
+  until: time.Date,
+  at: Int,
+  me: Int,
+  minute: Int,
+) {
+  require almanac.is_in_order(days), door.have_different_names(saved.members)
+  require 0 <= at < saved.turns.size, 0 <= me < saved.members.size
+  require saved.turns[at].outcome.named() == me, saved.turns[at].date <= until
+  require saved.turns[at].start <= minute < saved.turns[at].end
+  claim if amended_year(house, days, saved, until) returns plan {
+    every entry in plan.rota.entries {
+      if entry.session.day.date == saved.turns[at].date and entry.session.hours.has(minute) {
+        entry.outcome.named() is some(who)
+          and who < plan.members.size
+          and ledger.is_same_name(plan.members[who].name, saved.members[me].name)
+          and (entry.outcome is :lost(_)) == (entry.session.closed_for is not none)
+      }
+    }
   }
 }
