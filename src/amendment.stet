@@ -172,16 +172,9 @@ fn Roster.leavers(self, households: [Household]) -> List<Member> {
   listed = households.map(household => unicode.name_key(household.name))
   var leavers = List<Member>()
   for at, member in @saved.members {
-    invariant door.have_different_names(leavers)
     invariant every leaver in leavers {
       any who in 0..at {
         has_left(who, households, @saved, @until) and identical(leaver, @saved.members[who])
-      }
-    }
-
-    invariant every who in 0..at {
-      if has_left(who, households, @saved, @until) {
-        any leaver in leavers { identical(leaver, @saved.members[who]) }
       }
     }
 

@@ -416,8 +416,6 @@ proof fn fairness_joins(opening: [Tally], kept: Rota, rest: Rota, households: [H
     is_fair_after(entries[..at], entries[at], households, opening[..households.size])
   } by {
     earlier = rest.entries[..at - first]
-    prove entries[..at] == kept.entries + earlier
-    prove is_fair_after(earlier, entries[at], households, kept.closing[..households.size])
     prove every who in 0..households.size {
       recount(opening[who], entries[..at], who, true)
           == recount(kept.closing[who], earlier, who, true)
