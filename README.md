@@ -17,14 +17,47 @@ In the chart, `*` marks a popular session and `+` one that makes up for a loss:
           Fri  8  Nyström +            Virtanen           Åberg
           Sat  9  Andersson            Lindqvist * +      Berg
 
-If a closure turns up during the year, add it and run the same command again, with the same
-`--carry`. The days before it stay as they were. Its first day, from the morning on, and the rest
-of the year are dealt anew, so put up the new chart.
-
 Tallies that were dealt with `--carry` are only replaced by a run with `--carry`. Without it, the
 run is refused and the file stays as it was. To start afresh, remove the file.
 
 The exit code is 1 for a problem with a file, and 2 for a wrong command line.
+
+## Amending the chart on the door
+
+Dealing the year again moves most sessions. `--amend FILE --keep-until DATE` keeps the chart that
+`--save` wrote to FILE through DATE, and only deals the rest. Give no `--carry`, since FILE has what
+the year carried. You can amend again with any date, or carry the result into the next year.
+
+**A sudden closure.** A leak closes the room on 9 March, and people have made plans for the month.
+Add `{"dates": "2027-03-09", "reason": "Leak"}` to the building file's closures, and run:
+
+    out/laundry-rota example/linden.json 2027 --amend tallies-2027.json --keep-until 2027-03-31 \
+        --save tallies-2027.json
+
+Nobody's session in March moves. Those who had 9 March lose it, and it's made up from April on. If
+a closure is called off, take it out and amend again: its sessions go to those who lost them.
+
+**A move.** Chen leaves on 31 August, and Olsson moves in. Replace Chen in the building file with
+`{"name": "Olsson", "starts_like": "Chen"}`, and run:
+
+    out/laundry-rota example/linden.json 2027 --amend tallies-2027.json --keep-until 2027-08-31 \
+        --save tallies-2027.json
+
+Chen keeps its sessions through August, and comes last in the tables. Olsson gets sessions from
+September, and its "Before" is Chen's whole tally at the end of August. If you misspelled the name
+or forgot `starts_like`, correct the file and run the same command again. That works because a
+household that an amendment added counts as never added until a kept session names it.
+
+- Households on the saved chart keep their "Before", whatever their `starts_like` says.
+- A new household that doesn't start like one on the chart opens as in a run with `--carry`, from
+  what this year carried, if anything.
+- A kept session keeps its name, or stays without one. It only has a `+` if it had one, and its
+  holder is still owed a session of that kind.
+- A new wish that rules out its household's kept session is refused, unless that session is closed.
+  Give the wish `dates`, as in `{"days": ["sunday"], "dates": "2027-04-01..2027-12-31"}`, or keep
+  less.
+- The sessions' hours, days and popularity can't be amended.
+- An amended file is only replaced by a run with `--amend`. To start afresh, remove it.
 
 ## The building file
 
@@ -49,11 +82,12 @@ The exit code is 1 for a problem with a file, and 2 for a wrong command line.
   letter such as Å was typed as one character or two.
 - Tallies are carried by name. Give a new or renamed household `"starts_like": "Berg"` to start it
   from Berg's tally. Otherwise it starts from zero, and comes first until it has caught up.
-- A carried tally is *old* if its household wasn't in the building file when the year before was
-  dealt. A household that comes back, or a new one of the same name, opens with that tally.
-  `starts_like` replaces it, including what it was owed. You're warned of each household that opens
-  with an old tally, its own or another's.
-- A household that was there the year before keeps its own tally, whatever its `starts_like` says.
+- A carried tally is *old* if its household wasn't in the building file when the year before was last
+  dealt or amended. A household that comes back, or a new one of the same name, opens with that
+  tally. `starts_like` replaces it, including what it was owed. You're warned of each household that
+  opens with an old tally, its own or another's.
+- A household that was there the year before keeps its own tally, whatever its `starts_like` says,
+  unless an amendment adds it and it starts like a household on the chart.
 
 ## Tallies that an earlier version saved
 
@@ -62,11 +96,15 @@ there. It counts as dealt without `--carry`, so any run of its year replaces it.
 counts as old, so a household that comes back gets no warning, and its `starts_like` is ignored. To
 mend both, deal that year again with the same files, `--carry` and `--save`.
 
+A file from before `--amend` has no chart, so it can be carried but not amended. Deal and save the
+year again first, from the building file that the chart on the door came from.
+
 ## What's proved
 
 These hold for every building and any tallies brought forward. They start from the files as they
 were parsed, and stop at the sessions and tallies that are handed on to be printed and saved.
-src/promises.stet states the first four in a resident's terms.
+src/promises.stet states the main ones in a resident's terms. This list is about a year that's dealt
+afresh, and the next one about amending.
 
 - Two households never have the room in the same minute.
 - Nobody has the room in a minute that they ruled out, or that a closure covers, whether that's by
@@ -94,7 +132,29 @@ src/promises.stet states the first four in a resident's terms.
 - The command deals once, from the files and the year that it was given. It hands that same result
   to the chart and to `--save`, and prints no chart unless saving succeeded.
 - `--save` records whether `--carry` was given. It only replaces an empty file or the same year's
-  tallies, and never carried ones in a run without `--carry`. Nothing else writes a file.
+  tallies, and never carried ones in a run without `--carry`, or an amended file in a run without
+  `--amend`. Nothing else writes a file.
+- What's saved has each session with its outcome, each opening tally, and what was carried.
+
+Of any amendment that isn't refused:
+
+- The sessions are those of the building file, with the dates, hours and popularity of the saved
+  chart. Two households never have the room in the same minute. Nobody has it in a minute that's
+  closed, and no listed household in one that it ruled out.
+- Through the date, each session has the name that it had, or none. That household has it if it's
+  open, and loses it if it's closed. It makes up for a loss exactly if it did before and the
+  household is still owed one of that kind.
+- After the date, only listed households are named. The rules above on free, popular and closed
+  sessions hold among them, and the kept sessions count.
+- Households on the saved chart stay on it with their opening tallies, except for one that an
+  amendment added and no kept session names. Nobody else is on it but the listed households.
+- A new household that doesn't start like one on the chart opens as in a run with `--carry`, and
+  gets the warning if that's with an old tally.
+- Each closing count is the opening one plus what the amended chart gives. That tally is saved, and
+  is old exactly if its household isn't listed. One that stays opens the next year with it.
+- The command amends the file that it was given, through the date that it was given, and hands that
+  result to the chart and to `--save`. It counts as dealt with `--carry` if that file did, and
+  otherwise never replaces carried tallies.
 
 ## What's checked on every run
 
@@ -109,9 +169,17 @@ src/promises.stet states the first four in a resident's terms.
   src/rota.tests compares these with a plain model.
 - That whole closed days are lost by those who had them on the chart, if nobody was owed a session
   and no other closure falls among them.
+- That amending a freshly dealt chart with an unchanged building file changes no session and no
+  tally.
+- That a new household that starts like one on the chart gets its tally at the end of the date, and
+  the order of those that have left.
+- That an amendment is only refused when it should be, that a damaged file is refused, and the words
+  of each refusal. Damage that leaves the chart adding up to its tallies isn't noticed.
 - Turning the result into the printed chart and tallies. test/audit.py checks printed charts
-  against the rules, for up to twelve years with households that move, and for 300 households.
+  against the rules, for up to twelve years with households that move, for years that are amended
+  again and again, and for 300 households.
 - The warning about a newcomer that starts from zero, the printing of both warnings, and that
   nobody else gets one.
 - Writing the saved file: its format, that it does replace what it may, and that a crash or a second
-  run leaves the old tallies or the new ones, and never a part.
+  run leaves the old tallies or the new ones, and never a part. An amendment doesn't undo what
+  another run saved to its file meanwhile.
