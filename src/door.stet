@@ -42,6 +42,10 @@ pub data Door { carried: Carried?, members: List<Member>, turns: List<Turn>, is_
 pub Door is Json
 
 pub fn Turn.is_for(self, session: Session) -> Bool {
+  claim result
+    == ((@date, Hours { start: @start, end: @end }, @is_popular)
+      == (session.day.date, session.hours, session.is_popular))
+
   @date == session.day.date
     and @start == session.hours.start
     and @end == session.hours.end
@@ -71,6 +75,12 @@ pub fn Plan.to_ledger(self, year: Year, households: [Household]) -> Ledger {
   claim every who, member in @members {
     identical(result.tallies.get(member.name), @rota.closing[who])
       and ledger.is_old(member.name, result.carried()) == (who >= households.size)
+  }
+
+  // Those that left in earlier years keep theirs.
+  claim every name: Text {
+    (any member in @members { ledger.is_same_name(member.name, name) })
+      or identical(result.tallies.get(name), (@carried else Carried {}).tallies.get(name))
   }
 
   claim result.door is some(door) and is_record_of(door, self)

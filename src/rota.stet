@@ -240,6 +240,8 @@ pub fn Outcome.holder(self) -> Size? {
 
 // Returns the household whose name is on the chart, even if the room is closed.
 pub fn Outcome.named(self) -> Size? {
+  claim every who: Size { (result == who) == (@holder() == who or self == :lost(who)) }
+
   match self {
     :given(who) | :made_up(who) | :lost(who) => who
     :unclaimed => none
