@@ -82,8 +82,8 @@ household that an amendment added counts as never added until a kept session nam
   letter such as Å was typed as one character or two.
 - Tallies are carried by name. Give a new or renamed household `"starts_like": "Berg"` to start it
   from Berg's tally. Otherwise it starts from zero, and comes first until it has caught up.
-- A carried tally is *old* if its household wasn't in the building file when the year before was last
-  dealt or amended. A household that comes back, or a new one of the same name, opens with that
+- A carried tally is *old* if its household wasn't in the building file when the year before was
+  last dealt or amended. A household that comes back, or a new one of the same name, opens with that
   tally. `starts_like` replaces it, including what it was owed. You're warned of each household that
   opens with an old tally, its own or another's.
 - A household that was there the year before keeps its own tally, whatever its `starts_like` says,
