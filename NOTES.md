@@ -1,15 +1,21 @@
 # Notes
 
 ## Open questions about the spec
-- Rule 5 used to say "away for a year". With amendments, a household can move out and be back
-  sooner, and the ticket has its `starts_like` replace its tally then too, with what it was owed.
-  Should a short absence keep what's owed? For now it doesn't, unless `starts_like` is left out.
+- Should a regular time outrank rule 3? The ticket has a household go first for each session that
+  its `regular` matches, but doesn't name rule 3, which that would break at a popular time. For now
+  rule 3 holds: there it only goes first among those that have had the fewest. So a regular evening
+  isn't every week's.
+- Should `starts_like` also replace the tally of a household that leaves and is listed again in the
+  same year? The owner's answer on short absences is to keep today's behavior, "however short the
+  absence was". But today that household is still on the chart, and keeps its own tally. For now it
+  still does.
 
 ## Rules that must always hold
 1. Nobody else has the laundry room during my session.
 2. I never get a session that I ruled out, or one when the room is closed.
 3. A popular session never goes to a neighbor who has had more of them than I have, if I could
-   have taken it. This isn't applied again to a session that an amendment keeps.
+   have taken it, even at their regular time. This isn't applied again to a session that an
+   amendment keeps.
 4. No open session stands empty if some household could take it, unless an amendment keeps it so.
 5. A session that I lose to a closure isn't counted as one that I had, and I'm owed it until it
    has been made up, unless I move out, and start like another household when I come back.
@@ -23,13 +29,20 @@
 11. Amending a freshly dealt chart with an unchanged building file changes no session and no tally,
     whatever the date is.
 12. A run without `--amend` never replaces an amended file.
+13. A building file without `regular` gives the same chart and tallies as before there was one.
+14. A regular session counts in my tally like any other of its kind.
 
 ## Other rules
 - A year is the calendar year, with ISO week numbers. So 1 January 2027 is in week 53.
 - The household that has had the fewest goes first, even if it's so far behind that it gets every
   popular session for months, and even if an odd-week household so gets mostly Mondays.
 - A make-up is a place in line, and no extra session. The household that lost one is first among
-  its equals, and the building as a whole shares the shortfall.
+  its equals, except at another's regular time, and the building as a whole shares the shortfall.
+- A household goes first for a session that its `regular` matches and that it can take, even if it
+  has one that day. For a popular one, that's only among those that have had the fewest. The rest of
+  the order decides among several such households, and is all that counts for any other session.
+- A household isn't held back from other sessions to save its turn for a regular one.
+- An amendment only applies `regular` after the kept date, and takes it from the building file.
 - A run without `--amend` deals the whole year, and doesn't keep a chart that's already on the door.
   - A new closure moves most later sessions. Closing an evening can move that same morning's.
   - The new chart can name another loser than the household that had the session on the old one.
@@ -42,14 +55,16 @@
 - After that, the longest wait wins, less a day for each time that the household has had the same
   weekday and hours. The last tie goes to the household that's listed first.
 - A closed session is lost by the household whose turn it would be if all lost sessions had been
-  had, on their own days and hours. Those stop counting once the household is owed nothing.
+  had, on their own days and hours. Those stop counting once the household is owed nothing. Regular
+  times count as usual, so a household that's ahead doesn't lose its regular popular session.
 - Popular and ordinary sessions are owed separately, and what's still owed is carried.
 - If several closures touch a session, the chart gives the reason of the one that's listed first.
 - There is no limit on how many sessions a household gets in a day or a week.
 - Sessions can't overlap or pass midnight, though one may end at 24:00. Times are clock times.
 - A tally is saved under this year's spelling of the name. If the carried file has several
   spellings, the exact one counts, or else the last, and the others are dropped.
-- The tally of a household that has left is kept.
+- The tally of a household that has left is kept. If it comes back in a later year, `starts_like`
+  replaces that tally, with what it was owed, however short the absence was.
 - Names that differ in a space in the middle, or in an invisible character, are different names,
   even if they look alike on the chart.
 - `starts_like` copies the whole tally as it was carried, and is ignored without `--carry` or
