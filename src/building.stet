@@ -25,6 +25,7 @@ pub data Household {
   name: Label,
   weeks: Weeks? = none,
   never: List<When> = [],
+  regular: List<When> = [],    // It goes first at these times.
   starts_like: Label? = none,  // If it wasn't there last year, it copies this household's tally.
 }
 
@@ -52,6 +53,18 @@ pub spec fn Household.rules_out(self, day: Day, minute: Int) -> Bool {
 
 pub spec fn Household.can_take(self, day: Day, hours: Hours) -> Bool {
   every minute in hours.start..hours.end { not @rules_out(day, minute) }
+}
+
+pub fn Household.is_regular_at(self, day: Day, hours: Hours) -> Bool {
+  claim result == @has_regular_time(day, hours)
+
+  @regular.any(when => when.touches(day, hours))
+}
+
+pub spec fn Household.has_regular_time(self, day: Day, hours: Hours) -> Bool {
+  any when in @regular {
+    any minute in hours.start..hours.end { when.has(day, minute) }
+  }
 }
 
 pub type Building {

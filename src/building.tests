@@ -1,4 +1,4 @@
-import ./samples { day_at, hours_at }
+import ./samples { day_at, days_from, hours_at }
 
 fn read_parts(
   sessions: Str = `{"hours":"07:00-10:00"}`,
@@ -21,6 +21,43 @@ test "every wish of a household applies" {
   expect not berg.accepts(day_at("2027-01-11"), hours_at("17:00-20:00"))
   expect not berg.accepts(day_at("2027-01-03"), hours_at("17:00-20:00"))
   expect not berg.accepts(day_at("2027-01-04"), hours_at("07:00-10:00"))
+}
+
+test "a regular time matches the sessions that the same item of never rules out" {
+  items = each(
+    "",
+    `{"days":["tuesday"],"hours":"07:00-12:00"}`,
+    `{"hours":"11:59-12:01"}`,
+    `{"hours":"05:00-07:00"}`,
+    `{"weeks":"even"},{"dates":"2027-01-05..2027-01-06"}`,
+  )
+  both = `{"name":"A","regular":[` + items + `]},{"name":"B","never":[` + items + "]}"
+  households = read_parts(households: both).households
+  for day in days_from("2027-01-04", 14) {
+    for hours in [hours_at("07:00-12:00"), hours_at("12:00-17:00")] {
+      expect households[0].is_regular_at(day, hours) == not households[1].accepts(day, hours)
+    }
+  }
+}
+
+fn mistake_in(key: Str, list: Str) -> Text? {
+  _ = read_parts(households: `{"name":"Berg","` + key + `":` + list + "}") catch e { return "{e}" }
+  none
+}
+
+test "a regular time is refused for the same mistakes as an item of never" {
+  list = each(
+    `[{}]`,
+    `[{"days":[]}]`,
+    `[{"days":["tue"]}]`,
+    `[{"day":["tuesday"]}]`,
+    `[{"hours":"12:00-07:00"}]`,
+    `[{"dates":"2027-02-29"}]`,
+    `[{"weeks":"all"}]`,
+    `{"days":["tuesday"]}`,
+  )
+  mistake = mistake_in("never", list) else panic("that's refused")
+  expect mistake_in("regular", list) == mistake.replace("never", "regular")
 }
 
 test "sessions can't overlap on the same day" {
