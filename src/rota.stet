@@ -135,17 +135,27 @@ fn decide(session: Session, households: [Household], tallies: [Tally]) -> Outcom
 
 // A tie goes to the household that's listed first.
 fn first_in_line(session: Session, households: [Household], tallies: [Tally]) -> Size? {
-  var first: Size? = none
+  var first: (Size, Rank)? = none
   for at, household in households {
     if not household.accepts(session.day, session.hours) { continue }
-    if first is some(leader) and place(tallies[leader], session) <= place(tallies[at], session) {
-      continue
-    }
-
-    first = at
+    own = rank(household, tallies[at], session)
+    if first is some((_, best)) and best <= own { continue }
+    first = (at, own)
   }
 
-  first
+  (try first).0
+}
+
+// A household goes ahead of its usual place at its regular time. But a popular session still never
+// passes one that has had fewer. The fields are compared in order, and the lowest goes first.
+data Rank { popular_had: Int, is_not_regular: Bool, usual: Place }
+
+Rank is Ordered
+
+fn rank(household: Household, tally: Tally, session: Session) -> Rank {
+  usual = place(tally, session)
+  is_regular = household.is_regular_at(session.day, session.hours)
+  Rank { popular_had: usual.popular.had, is_not_regular: not is_regular, usual }
 }
 
 // A place in the line for one session. The fields are compared in order, and the lowest goes first.

@@ -1,6 +1,6 @@
 import random
 import ./almanac { Day }
-import ./samples { building_file, days_from, evenings, four_a_day, named }
+import ./samples { building_file, days_from, evenings, four_a_day, named, with_regular }
 
 fn deal_file(file: Str, days: [Day], opening: List<Tally>? = none) -> Rota {
   house = building.read(file)
@@ -115,15 +115,79 @@ test "a closure that's added later leaves the days before it as they were" {
   expect changed.entries[..31 * 4] == planned.entries[..31 * 4]
 }
 
+const mornings = `{"hours":"07:00-10:00"}`
+const tuesdays = `{"days":["tuesday"]}`
+
+test "a household has its regular time every week, and it counts as its turn" {
+  households = named("AB") + "," + with_regular("C", tuesdays)
+  expect letters(building_file(mornings, households), 10) == "ACBACBACCB"
+}
+
+test "a household has its regular session even if it has one that day, and is far ahead" {
+  households = named("A") + "," + with_regular("B", `{"hours":"09:59-10:01"}`)
+  opening: List<Tally> = [
+    Tally { popular: Count { had: 1 } },
+    Tally { ordinary: Count { had: 50 } },
+  ]
+  expect letters(building_file(four_a_day, households), 1, opening) == "BBBA"
+}
+
+test "a household's own wishes come before its regular time" {
+  wish = each(`"weeks":"even"`, `"never":[{"dates":"2027-01-04..2027-01-10"}]`)
+  households = named("A") + `,{"name":"B","regular":[{"hours":"07:00-10:00"}],` + wish + "}"
+  expect letters(building_file(mornings, households), 10) == "AAAAAAABBB"
+}
+
+test "households with the same regular time take turns at it" {
+  households = [named("A"), with_regular("B", mornings), with_regular("C", mornings)].join(",")
+  expect letters(building_file(mornings, households), 4) == "BCBC"
+}
+
+test "a closed regular session is lost by its household, and the next one makes it up" {
+  households = named("A") + "," + with_regular("B", mornings)
+  closure = `{"dates":"2027-01-05..2027-01-06","reason":"Leak"}`
+  expect letters(building_file(mornings, households, closure), 6) == "BbbB+B+B"
+}
+
+test "a regular evening never passes a household that has had fewer" {
+  households = named("AB") + "," + with_regular("C", `{"hours":"17:00-21:00"}`)
+  expect letters(building_file(evenings, households), 6) == "CABCAB"
+}
+
+test "a regular evening passes a household that has had as many and is owed one" {
+  opening: List<Tally> = [Tally { popular: Count { lost: 1 } }, Tally {}]
+  households = named("A") + "," + with_regular("B", `{"days":["monday"]}`)
+  expect letters(building_file(evenings, households), 2, opening) == "BA+"
+}
+
+test "a closed regular evening is only lost by a household whose turn it could be" {
+  households = named("AB") + "," + with_regular("C", `{"hours":"17:00-21:00"}`)
+  closure = `{"dates":"2027-01-05..2027-01-07","reason":"Leak"}`
+  expect letters(building_file(evenings, households, closure), 4) == "Cabc"
+}
+
+test "a regular time that's empty, or matches no session or all of everybody's, changes nothing" {
+  households = each(
+    named("AB") + "," + with_regular("C", ""),
+    named("AB") + "," + with_regular("C", `{"hours":"05:00-07:00"},{"dates":"2026-01-05"}`),
+    ["A", "B", "C"].map(name => with_regular(name, `{"hours":"00:00-24:00"}`)).join(","),
+  )
+  days = days_from("2027-01-04", 21)
+  expect deal_file(building_file(four_a_day, households, tuesday_leak), days)
+    == deal_file(building_file(four_a_day, named("ABC"), tuesday_leak), days)
+}
+
 type ClosedDays = Int where 1 <= it <= 14
 
 // The room may have been closed before, as long as that has been made up.
 test "whole days that are closed are lost by those who had them on the door" (
   seed: u64,
   length: ClosedDays,
+  has_regular: Bool,
 ) {
   var rng = random.new(seed)
-  households = List.filled_by(1 + rng.below(7), number => random_household(edit rng, number))
+  households =
+    List.filled_by(1 + rng.below(7), number => random_household(edit rng, number, has_regular))
   earlier = `{"dates":"2027-01-04..2027-01-05","reason":"Leak"}`
   house = building.read(building_file(four_a_day, households.join(","), earlier))
   days = days_from("2027-01-01", 28 + length)
@@ -262,6 +326,18 @@ fn model_outcome(session: Session, households: [Household], pasts: [Past]) -> Ou
     owed: past.popular.owed + past.ordinary.owed,
   })
 
+  // This is rule 3, which comes before regular times.
+  if session.is_popular {
+    keep_lowest(edit line, who => {
+      pasts[who].popular.had + if is_closed { pasts[who].popular.owed } else { 0 }
+    })
+  }
+
+  regulars = line.filter(
+    who => households[who].regular.any(when => when.touches(session.day, session.hours))
+  )
+  if not regulars.is_empty() { line = regulars }
+
   if session.is_popular {
     keep_neediest(edit line, pasts.map(past => past.popular), is_closed)
   }
@@ -286,15 +362,23 @@ fn random_count(edit rng: random.Rng) -> Count {
   Count { had: made_up + rng.below(3), lost: made_up + rng.below(4), made_up }
 }
 
-fn random_household(edit rng: random.Rng, number: Int) -> Text {
+fn random_household(edit rng: random.Rng, number: Int, has_regular: Bool) -> Text {
   wishes = ["", "", `{"weeks":"odd"}`, `{"days":["saturday","sunday"]}`, `{"hours":"18:00-24:00"}`]
-  `{"name":"` + "{number}" + `","never":[` + wishes[rng.below(wishes.size)] + "]}"
+  regulars = [
+    "",
+    tuesdays,
+    `{"days":["tuesday","saturday"],"hours":"11:00-13:00"}`,
+    `{"weeks":"even","hours":"20:00-21:00"}`,
+  ]
+  never_at = wishes[rng.below(wishes.size)]
+  regular_at = if has_regular { regulars[rng.below(regulars.size)] } else { "" }
+  `{"name":"` + "{number}" + `","never":[` + never_at + `],"regular":[` + regular_at + "]}"
 }
 
-test "every session goes where the plain model says" (seed: u64) {
+test "every session goes where the plain model says" (seed: u64, has_regular: Bool) {
   var rng = random.new(seed)
   size = 1 + rng.below(7)
-  households = List.filled_by(size, number => random_household(edit rng, number))
+  households = List.filled_by(size, number => random_household(edit rng, number, has_regular))
   opening = List.filled_by(size, _ => Tally {
     popular: random_count(edit rng),
     ordinary: random_count(edit rng),
@@ -315,10 +399,13 @@ test "every session goes where the plain model says" (seed: u64) {
   }
 }
 
-test "keeping any part of a fresh deal changes no session and no tally" (seed: u64) {
+test "keeping any part of a fresh deal changes no session and no tally" (
+  seed: u64,
+  has_regular: Bool,
+) {
   var rng = random.new(seed)
   size = 1 + rng.below(7)
-  households = List.filled_by(size, number => random_household(edit rng, number))
+  households = List.filled_by(size, number => random_household(edit rng, number, has_regular))
   opening = List.filled_by(size, _ => Tally {
     popular: random_count(edit rng),
     ordinary: random_count(edit rng),

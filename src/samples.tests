@@ -33,6 +33,11 @@ pub fn named(letters: Str) -> Text {
   letters.char_list().map(letter => `{"name":"` + "{letter}" + `"}`).join(",")
 }
 
+// `when` is the inside of the household's list of regular times.
+pub fn with_regular(name: Str, when: Str) -> Text {
+  `{"name":"` + name + `","regular":[` + when + "]}"
+}
+
 pub fn days_from(first: Str, count: Size) -> List<Day> {
   start = day_at(first).date
   List.filled_by(count, n => day_at("{start.plus_days(n) else panic("that's in the calendar")}"))
