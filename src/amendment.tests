@@ -1,6 +1,6 @@
 import ./building { Building }
 import ./rota { Count }
-import ./samples { building_file, day_at, days_from, evenings, named }
+import ./samples { building_file, day_at, days_from, evenings, named, with_regular }
 
 fn house_of(households: Str, closures: Str = "", slots: Str = evenings) -> Building {
   building.read(building_file(slots, households, closures))
@@ -68,6 +68,23 @@ test "kept sessions follow the name, however it's typed and wherever it's listed
   first = fresh(house_of(named("ABC")))
   expect first.chart() == "A B C A B C A B C"
   expect first.amended(8, house_of(named("CbA"), tuesday_leak)).chart() == "A (b) C A b b+ C A b"
+}
+
+test "a regular time that's added or taken out only counts after the date" {
+  mornings = `{"hours":"07:00-10:00"}`
+  plain = house_of(named("ABC"), slots: mornings)
+  regular = house_of(named("AB") + "," + with_regular("C", mornings), slots: mornings)
+  expect fresh(plain).amended(7, regular).chart() == "A B C A C C C C C"
+  expect fresh(regular).amended(7, plain).chart() == "C C C C A B A B A"
+}
+
+test "a kept session that's closed is lost by its holder, even at another's regular time" {
+  mornings = `{"hours":"07:00-10:00"}`
+  households = named("AB") + "," + with_regular("C", mornings)
+  first = fresh(house_of(named("ABC"), slots: mornings))
+  expect first.amended(5, house_of(households, tuesday_leak, mornings))
+    .chart()
+    .starts_with("A (B) C C ")
 }
 
 test "the sessions may be grouped another way, but not changed" {

@@ -524,3 +524,81 @@ test "a year with a leak, postponed pipe work and a move" with scenarios {
     expect next.stderr == old_tally_warning("Chen") and digest(next) == "0cbb18269c78a0cc"
   })
 }
+
+// Each of `wishes` is a household's name, and the keys that it's given.
+fn write_asken(wishes: [(Str, Str)]) {
+  var file = building_file(
+    `{"hours":"07:00-12:00"},{"hours":"12:00-17:00","days":["tuesday","thursday"]},`
+      + `{"hours":"17:00-22:00","days":["monday","wednesday","friday"],"popular":true}`,
+    `{"name":"Andersson"},{"name":"Berg","weeks":"odd"},{"name":"Chen"},{"name":"Dahl"},`
+      + `{"name":"Ek"},{"name":"Farah"}`,
+    `{"dates":"2027-03-08..2027-03-10","reason":"Pipe work"}`,
+  )
+  for (name, keys) in wishes { file = file.replace("\"{name}\"", "\"{name}\",{keys}") }
+  write_file("in", file.replace("Linden", "Brf Asken"))
+}
+
+fn expect_chart(command: Str, expected: Str) {
+  result = run_command(command)
+  expect result.exit_code == 0 and result.stderr == "" and digest(result) == expected
+}
+
+const tuesday_mornings = `"regular":[{"days":["tuesday"],"hours":"07:00-12:00"}]`
+
+test "a year with regular times: alone, with other wishes, shared, and partly matching"
+    with scenarios {
+  with_tool(() => {
+    write_asken([("Farah", tuesday_mornings)])
+    expect_chart("in 2027", "316c4c68875f49b5")
+
+    saturdays = `"regular":[{"days":["saturday"]}],"never":[{"dates":"2027-07-05..2027-07-25"}]`
+    write_asken([("Berg", tuesday_mornings), ("Ek", saturdays)])
+    expect_chart("in 2027", "cf3e046f791fc7ce")
+
+    write_asken([("Chen", tuesday_mornings), ("Farah", tuesday_mornings)])
+    expect_chart("in 2027", "7a509d6888d8ebbe")
+
+    spring = `{"days":["thursday"],"hours":"11:00-12:01","dates":"2027-02-01..2027-04-30"}`
+    write_asken([
+      ("Chen", `"regular":[]`),
+      ("Dahl", `"regular":[` + spring + "]"),
+      ("Ek", `"regular":[{"hours":"05:00-07:00"}]`),
+    ])
+    expect_chart("in 2027", "d19874f84fe1aaeb")
+  })
+}
+
+test "a mistake in a regular time is named" with scenarios {
+  with_tool(() => {
+    write_asken([("Farah", `"regular":[{}]`)])
+    expect run_command("in 2027")
+      == refusal(`in: "households[5].regular[0]": must have dates, weeks, days or hours`)
+  })
+}
+
+test "a regular time is added in the summer, and the year is carried" with scenarios {
+  with_tool(() => {
+    write_asken([])
+    expect_chart("in 2027 --save a", "2c11173222d9dd7f")
+
+    write_asken([("Farah", tuesday_mornings)])
+    expect_chart("in 2027 --amend a --keep-until 2027-06-29 --save a", "e39b7722656c519a")
+    expect_chart("in 2028 --carry a", "080eecbaad30b26a")
+  })
+}
+
+test "after a day's absence, starts_like replaces a tally with what it was owed" with scenarios {
+  with_tool(() => {
+    leak = `{"dates":"2027-12-30","reason":"Leak"}`
+    write_file("in", building_file(evenings, named("ABC"), leak))
+    _ = run_command("in 2027 --save a")
+    write_file("in", building_file(evenings, named("BC"), leak))
+    left = run_command("in 2027 --amend a --keep-until 2027-12-30 --save a")
+    expect left.stdout.contains("A               0        121    121     1        0           1\n")
+
+    write_file("in", building_file(evenings, `{"name":"A","starts_like":"B"},` + named("BC")))
+    back = run_command("in 2028 --carry a")
+    expect back.stderr == "" and not back.stdout.contains("A * +")
+    expect back.stdout.count("A             122 ") == 1
+  })
+}
