@@ -37,6 +37,10 @@ def can_take(household, date, hours):
     return household.get("weeks", parity(date)) == parity(date) and not ruled_out
 
 
+def is_regular(household, date, hours):
+    return any(touches(when, date, hours) for when in household.get("regular", []))
+
+
 def read_chart(report, year):
     """Yields each date with its cells, by their hours, in the order that they're printed."""
     for month, block in enumerate(report.split("\n\n")[2:14], 1):
@@ -50,15 +54,29 @@ def read_chart(report, year):
             yield date, {hours[0]: row[hours.start():].split("  ")[0] for hours in re.finditer(r"\S+-\S+", header)}
 
 
+def audit_regulars(line, date, session, name, is_closed, counts):
+    """Whoever has or loses the session is a regular, if there's one that rule 3 lets have it."""
+    if session["popular"]:
+        popular = {each["name"]: counts[each["name"], True] for each in line}
+        turns = {who: count["had"] + is_closed * (count["lost"] - count["made up"]) for who, count in popular.items()}
+        fewest = min(turns.values())
+        line = [each for each in line if turns[each["name"]] == fewest]
+    regulars = [each for each in line if is_regular(each, date, session["hours"])]
+    assert name in [each["name"] for each in regulars or line], (date, session, name)
+
+
 def audit_session(building, date, session, text, counts):
     hours, is_popular = session["hours"], session["popular"]
-    eligible = [each["name"] for each in building["households"] if can_take(each, date, hours)]
+    line = [each for each in building["households"] if can_take(each, date, hours)]
+    eligible = [each["name"] for each in line]
     is_closed = any(touches(closure, date, hours) for closure in building["closures"])
     cell = CELL.fullmatch(text)
     name = cell["holder"] or cell["loser"]
     assert text.startswith("(closed") == is_closed, (date, text)
     assert bool(cell["star"]) == (is_popular and not is_closed), (date, text)
     assert (name in eligible) if eligible else (name is None), (date, text)
+    if name and any("regular" in each for each in line):
+        audit_regulars(line, date, session, name, is_closed, counts)
 
     count = counts[name, is_popular]
     if cell["loser"]:
@@ -208,6 +226,8 @@ def audit_amendments(building, year, door, carried, everybody, times):
                 household["starts_like"] = random.choice(door.names + [random.choice(everybody)["name"]])
             if random.random() < 0.1:
                 household["never"] = [random_when([year])]
+            if "regular" in household and random.random() < 0.4:
+                household["regular"] = random_regular([year])
         closures = random.sample(building["closures"], len(building["closures"]) - 1) + [{**random_when([year]), "reason": "Leak"}]
         changed = {**building, "households": households, "closures": closures}
         until = random.choice([dates[0], dates[-1], *random.sample(dates, 6)])
@@ -257,6 +277,10 @@ def random_when(years):
         "hours": f"{start:02}:30-{random.randint(start + 1, 24):02}:00",
     }
     return dict(random.sample(list(parts.items()), random.randint(1, 3)))
+
+
+def random_regular(years):
+    return [random_when(years) for _ in range(random.randrange(3))]
 
 
 def random_building(household_count, session_length, years):
@@ -317,3 +341,11 @@ for _ in range(3):
     building = random_building(7, 6, years)
     building["closures"].append({"days": ["friday"], "reason": "Cleaning"})
     audit(building, years, random_moves(building["households"], years), amendments=6)
+
+# Households have regular times, often the same ones, and amendments change them.
+for size, session_length, years, amendments in [(7, 6, three_years, 4), (12, 4, three_years, 4), (300, 6, [2028], 0)]:
+    building = random_building(size, session_length, years)
+    building["closures"].append({"days": ["friday"], "reason": "Cleaning"})
+    for household in building["households"]:
+        household["regular"] = random_regular(years)
+    audit(building, years, amendments=amendments)
