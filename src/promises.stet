@@ -74,6 +74,31 @@ pub proof fn no_wanted_session_stands_empty(
   }
 }
 
+// An ordinary session at my regular time, and nobody else's, is mine unless it's closed or I ruled
+// it out, whatever the tallies say.
+pub proof fn my_regular_time_is_mine(
+  house: Building,
+  days: [Day],
+  opening: [Tally],
+  day: Day,
+  slot: Slot,
+  me: Int,
+) {
+  require almanac.is_in_order(days), days.has(day), 0 <= me < house.households.size
+  require house.slots.has(slot), slot.days.has(day.weekday), not slot.is_popular
+  require every minute in slot.hours.start..slot.hours.end { not is_closed(house, day, minute) }
+  require house.households[me].can_take(day, slot.hours)
+  require every who, household in house.households {
+    household.has_regular_time(day, slot.hours) == (who == me)
+  }
+
+  claim if dealt_year(house, days, opening) returns entries {
+    any entry in entries {
+      timetable.occurs(entry.session, slot, day) and entry.outcome.holder() == me
+    }
+  }
+}
+
 // This asks the building, and not the session's own mark.
 spec fn is_at_popular_time(house: Building, session: Session) -> Bool {
   any slot in house.slots {

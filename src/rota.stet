@@ -123,7 +123,24 @@ fn decide(session: Session, households: [Household], tallies: [Tally]) -> Outcom
     every other in 0..households.size {
       if can_take(households[other], session) {
         (own, theirs) = (tallies[holder].popular, tallies[other].popular)
-        own.had < theirs.had or (own.had == theirs.had and own.owed() >= theirs.owed())
+        own.had < theirs.had
+          or (own.had == theirs.had
+            and (own.owed() >= theirs.owed()
+              or has_priority(households[holder], households[other], session)))
+      }
+    }
+  }
+
+  claim if result.named() is some(who) {
+    every other in 0..households.size {
+      (own, theirs) = (tallies[who].popular, tallies[other].popular)
+      if can_take(households[other], session) {
+        follows_regular_times(
+          households[who],
+          households[other],
+          session,
+          turns_ahead(own.had - theirs.had, own.owed() - theirs.owed(), session),
+        )
       }
     }
   }
@@ -135,8 +152,34 @@ fn decide(session: Session, households: [Household], tallies: [Tally]) -> Outcom
 
 // A tie goes to the household that's listed first.
 fn first_in_line(session: Session, households: [Household], tallies: [Tally]) -> Size? {
+  require tallies.size == households.size
+
+  // Where a regular time doesn't set two households apart, only their usual places count.
+  claim if result is some(who) {
+    every other in 0..households.size {
+      if can_take(households[other], session)
+          and not has_priority(households[who], households[other], session) {
+        (own, theirs) = (place(tallies[who], session), place(tallies[other], session))
+        own < theirs or (own == theirs and who <= other)
+      }
+    }
+  }
+
   var first: (Size, Rank)? = none
   for at, household in households {
+    invariant if first is some((who, best)) {
+      who < at
+        and can_take(households[who], session)
+        and best == rank(households[who], tallies[who], session)
+    }
+
+    invariant every other in 0..at {
+      if can_take(households[other], session) {
+        theirs = rank(households[other], tallies[other], session)
+        first is some((who, best)) and (best < theirs or (best == theirs and who <= other))
+      }
+    }
+
     if not household.accepts(session.day, session.hours) { continue }
     own = rank(household, tallies[at], session)
     if first is some((_, best)) and best <= own { continue }
@@ -263,6 +306,29 @@ spec fn can_take(household: Household, session: Session) -> Bool {
   household.can_take(session.day, session.hours)
 }
 
+// The session is at the household's regular time, and not at the other one's.
+spec fn has_priority(household: Household, other: Household, session: Session) -> Bool {
+  household.has_regular_time(session.day, session.hours)
+    and not other.has_regular_time(session.day, session.hours)
+}
+
+// How many popular turns a household is ahead of another, if it has `had` more and is `owed` more.
+// What's owed counts while the room is closed, and nobody is ahead for an ordinary session.
+spec fn turns_ahead(had: Int, owed: Int, session: Session) -> Int {
+  if not session.is_popular { 0 } else if session.closed_for is none { had } else { had + owed }
+}
+
+// The household that's `named` for a session is never `ahead` of another that can take it, and it
+// has to be behind to take the other one's regular time.
+spec fn follows_regular_times(
+  named: Household,
+  other: Household,
+  session: Session,
+  ahead: Int,
+) -> Bool {
+  if has_priority(other, named, session) { ahead < 0 } else { ahead <= 0 }
+}
+
 // A session is only given when the room is open, and only given to or lost by a household that can
 // take it. It's only unclaimed if there's no such household.
 spec fn respects_wishes(entry: Entry, households: [Household]) -> Bool {
@@ -302,11 +368,13 @@ spec fn Recount.owed(self) -> Int { @lost - @made_up }
 spec fn is_fair(entries: [Entry], households: [Household], opening: [Tally]) -> Bool {
   every at in 0..entries.size {
     is_fair_after(entries[..at], entries[at], households, opening)
+      and puts_regulars_first(entries[..at], entries[at], households, opening)
   }
 }
 
 // A session makes up for a lost one exactly when its holder is owed one of that kind. The holder of
-// a popular session has had the fewest of all who can take it, and is owed the most among those.
+// a popular session has had the fewest of all who can take it, and is owed the most among those,
+// apart from any that it passes at its regular time.
 spec fn is_fair_after(
   earlier: [Entry],
   entry: Entry,
@@ -319,7 +387,29 @@ spec fn is_fair_after(
   (entry.outcome is :made_up(_)) == (own.owed() > 0) and every other in 0..households.size {
     if entry.session.is_popular and can_take(households[other], entry.session) {
       theirs = recount(opening[other], earlier, other, true)
-      own.had < theirs.had or (own.had == theirs.had and own.owed() >= theirs.owed())
+      own.had < theirs.had
+        or (own.had == theirs.had
+          and (own.owed() >= theirs.owed()
+            or has_priority(households[holder], households[other], entry.session)))
+    }
+  }
+}
+
+// This is about the household that has the session, or that loses it if it's closed.
+spec fn puts_regulars_first(
+  earlier: [Entry],
+  entry: Entry,
+  households: [Household],
+  opening: [Tally],
+) -> Bool {
+  who = entry.outcome.named() else return true
+  if who >= opening.size or opening.size != households.size { return false }
+  own = recount(opening[who], earlier, who, true)
+  every other in 0..households.size {
+    if can_take(households[other], entry.session) {
+      theirs = recount(opening[other], earlier, other, true)
+      ahead = turns_ahead(own.had - theirs.had, own.owed() - theirs.owed(), entry.session)
+      follows_regular_times(households[who], households[other], entry.session, ahead)
     }
   }
 }
@@ -372,6 +462,7 @@ pub spec fn is_dealt_after(
   households.size <= opening.size
     and respects_wishes(entry, households)
     and is_fair_after(earlier, entry, households, opening[..households.size])
+    and puts_regulars_first(earlier, entry, households, opening[..households.size])
 }
 
 spec fn agrees(count: Count, recounted: Recount) -> Bool {
@@ -426,6 +517,7 @@ proof fn fairness_joins(opening: [Tally], kept: Rota, rest: Rota, households: [H
   (entries, first) = (kept.entries + rest.entries, kept.entries.size)
   prove every at in first..entries.size {
     is_fair_after(entries[..at], entries[at], households, opening[..households.size])
+      and puts_regulars_first(entries[..at], entries[at], households, opening[..households.size])
   } by {
     earlier = rest.entries[..at - first]
     prove every who in 0..households.size {
