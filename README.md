@@ -71,23 +71,40 @@ household that an amendment added counts as never added until a kept session nam
       "households": [
         {"name": "Berg", "weeks": "odd"},
         {"name": "Dahl", "never": [{"days": ["sunday"]}, {"dates": "2027-07-05"}]},
-        {"name": "Ek"}
+        {"name": "Ek"},
+        {"name": "Farah", "regular": [{"days": ["tuesday"], "hours": "07:00-12:00"}]}
       ]
     }
 
 - A session is daily unless it has `days`.
 - A closure, or an item of `never`, has any of `dates`, `weeks` (`odd` or `even`), `days` and
   `hours`. It rules out each session that matches all of its parts, even for a minute.
+- An item of `regular` is written like one of `never`, and matches the same sessions. See below.
 - Two names are the same if they differ only in case, in spaces at either end, or in whether a
   letter such as Å was typed as one character or two.
 - Tallies are carried by name. Give a new or renamed household `"starts_like": "Berg"` to start it
   from Berg's tally. Otherwise it starts from zero, and comes first until it has caught up.
 - A carried tally is *old* if its household wasn't in the building file when the year before was
   last dealt or amended. A household that comes back, or a new one of the same name, opens with that
-  tally. `starts_like` replaces it, including what it was owed. You're warned of each household that
-  opens with an old tally, its own or another's.
+  tally. `starts_like` replaces it, including what it was owed, however short the absence was.
+  You're warned of each household that opens with an old tally, its own or another's.
 - A household that was there the year before keeps its own tally, whatever its `starts_like` says,
   unless an amendment adds it and it starts like a household on the chart.
+
+## Regular times
+
+A household goes first for each session that its `regular` matches, even if it already has one that
+day. With the line above in example/linden.json, Farah gets all 50 of 2027's open Tuesday mornings.
+
+- **A popular time isn't guaranteed.** It still goes to a household that has had the fewest, so
+  `regular` only puts a household first among those. With Tuesday evenings as its regular time,
+  Farah would get 21 of the 50.
+- The household's own `weeks` and `never` still apply.
+- Households with the same regular session share it in the usual order.
+- A regular session is printed and counted like any other, and can make up for a loss. The household
+  takes its turn for other sessions as usual, so it gets fewer of those.
+- If it's closed, the household that would go first for it loses it, and is owed it.
+- An amendment takes `regular` from the building file, and only applies it after the kept date.
 
 ## Tallies that an earlier version saved
 
@@ -112,10 +129,15 @@ afresh, and the next one about amending.
 - Every session in the building file is dealt on each of its days, with its own hours and
   popularity, and no other is. An open one is only left free if everybody ruled it out.
 - A popular session goes to a household that has had the fewest by then, among those that can take
-  it. Among those, it goes to one that's owed the most popular sessions.
+  it, whatever anybody's regular time is. Among those, it goes to one that's owed the most popular
+  sessions, except that a household at its regular time passes any that isn't at its own.
+- An ordinary session goes to a household whose regular time it is, if any of those can take it. So
+  does a popular one, if any of those is also among the ones that have had the fewest. The same goes
+  for who loses a closed session, where what's owed counts as had.
 - A closed session is lost by a household that could have taken it, if there is one, and isn't
   counted as had. The household's next session of that kind makes it up.
-- Each closing count is the opening one plus the sessions that were dealt, lost and made up.
+- Each closing count is the opening one plus the sessions that were dealt, lost and made up, regular
+  or not.
 - A household that was there the year before opens with its own carried tally. Any other opens with
   that of the household that it starts like, or else with its old one, or else from zero. If it
   should start like one that has no tally, the run is refused. Without `--carry`, everybody opens
@@ -144,8 +166,8 @@ Of any amendment that isn't refused:
 - Through the date, each session has the name that it had, or none. That household has it if it's
   open, and loses it if it's closed. It makes up for a loss exactly if it did before and the
   household is still owed one of that kind.
-- After the date, only listed households are named. The rules above on free, popular and closed
-  sessions hold among them, and the kept sessions count.
+- After the date, only listed households are named. The rules above on free, popular, regular and
+  closed sessions hold among them, and the kept sessions count.
 - Households on the saved chart stay on it with their opening tallies, except for one that an
   amendment added and no kept session names. Nobody else is on it but the listed households.
 - A new household that doesn't start like one on the chart opens as in a run with `--carry`, and
@@ -165,8 +187,10 @@ Of any amendment that isn't refused:
 
 - That Python passes that check, for every kind of year, and that week 1 follows week 53.
 - Parsing the command line and the building file: its keys and defaults, and hours and dates.
-- Which household loses a closed session, who gets an ordinary one, and how other ties are broken.
-  src/rota.tests compares these with a plain model.
+- Beyond the rules above, which household loses a closed session, who gets an ordinary one, and how
+  other ties are broken. src/rota.tests compares these with a plain model.
+- That a building file without `regular` gives the same chart and tallies as earlier versions did.
+  It's proved that only the usual order counts then, but that order itself is only tested.
 - That whole closed days are lost by those who had them on the chart, if nobody was owed a session
   and no other closure falls among them.
 - That amending a freshly dealt chart with an unchanged building file changes no session and no
