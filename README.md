@@ -118,10 +118,11 @@ year again first, from the building file that the chart on the door came from.
 
 ## What's proved
 
-These hold for every building and any tallies brought forward. They start from the files as they
-were parsed, and stop at the sessions and tallies that are handed on to be printed and saved.
-src/promises.stet states the main ones in a resident's terms. This list is about a year that's dealt
-afresh, and the next one about amending.
+These hold for every run that succeeds, whatever the building and the carried tallies. The proofs
+start after the files are parsed, and stop before the result is printed and written to disk.
+src/promises.stet states the main ones in a resident's terms.
+
+Of a year that's dealt afresh:
 
 - Two households never have the room in the same minute.
 - Nobody has the room in a minute that they ruled out, or that a closure covers, whether that's by
@@ -129,13 +130,14 @@ afresh, and the next one about amending.
 - Every session in the building file is dealt on each of its days, with its own hours and
   popularity, and no other is. An open one is only left free if everybody ruled it out.
 - A popular session goes to a household that has had the fewest by then, among those that can take
-  it, whatever anybody's regular time is. Among those, it goes to one that's owed the most popular
-  sessions, except that a household at its regular time passes any that isn't at its own.
-- An ordinary session goes to a household whose regular time it is, if any of those can take it. So
-  does a popular one, if any of those is also among the ones that have had the fewest. The same goes
-  for who loses a closed session, where what's owed counts as had.
+  it. If several have had as few, those whose regular time it is go first, and then those that are
+  owed the most popular sessions.
+- An ordinary session goes to a household whose regular time it is, if any of those can take it.
 - A closed session is lost by a household that could have taken it, if there is one, and isn't
-  counted as had. The household's next session of that kind makes it up.
+  counted as had. The household's next session of that kind counts as making it up.
+  - An ordinary one is lost by a household whose regular time it is, if any could have taken it.
+  - A popular one is lost by a household with the fewest, counting both had and owed. If several
+    have as few, it's lost by one whose regular time it is, if there is one.
 - Each closing count is the opening one plus the sessions that were dealt, lost and made up, regular
   or not.
 - A household that was there the year before opens with its own carried tally. Any other opens with
@@ -144,15 +146,13 @@ afresh, and the next one about amending.
   from zero.
 - The saved tallies that count as old are exactly those of households that weren't in the building
   file. Each household that opens with one gets a warning.
-- Saved tallies are accepted and read back as they were, unless a count is above one session for
-  every minute since the year 1. So a household that stays opens the next year with exactly the
-  tally that it closed with, whoever else comes and goes. The tallies of those that have left are
-  kept.
-- A building file that parses is accepted exactly when it has sessions that don't overlap and
-  households of which no two have the same name. None of its sessions, closures or wishes is
-  dropped.
+- `--carry` reads saved tallies back as they were, unless a count is above one session for every
+  minute since the year 1. So a household that stays opens the next year with exactly the tally that
+  it closed with, whoever else comes and goes. The tallies of those that have left are kept.
+- A building file is refused if it has no sessions or no households, if two sessions overlap, or if
+  two households have the same name. None of its sessions, closures or wishes is dropped.
 - The command deals once, from the files and the year that it was given. It hands that same result
-  to the chart and to `--save`, and prints no chart unless saving succeeded.
+  to the chart and to `--save`.
 - `--save` records whether `--carry` was given. It only replaces an empty file or the same year's
   tallies, and never carried ones in a run without `--carry`, or an amended file in a run without
   `--amend`. Nothing else writes a file.
@@ -186,17 +186,19 @@ Of any amendment that isn't refused:
 ## What's only tested
 
 - That Python passes that check, for every kind of year, and that week 1 follows week 53.
+- That a run with valid files succeeds.
 - Parsing the command line and the building file: its keys and defaults, and hours and dates.
+- Which spellings count as the same name.
 - Beyond the rules above, which household loses a closed session, who gets an ordinary one, and how
   other ties are broken. src/rota.tests compares these with a plain model.
 - That a building file without `regular` gives the same chart and tallies as earlier versions did.
-  It's proved that only the usual order counts then, but that order itself is only tested.
 - That whole closed days are lost by those who had them on the chart, if nobody was owed a session
   and no other closure falls among them.
 - That amending a freshly dealt chart with an unchanged building file changes no session and no
   tally.
 - That a new household that starts like one on the chart gets its tally at the end of the date, and
   the order of those that have left.
+- That a household from the year's first chart is never taken for one that an amendment added.
 - That an amendment is only refused when it should be, that a damaged file is refused, and the words
   of each refusal. Damage that leaves the chart adding up to its tallies isn't noticed.
 - Turning the result into the printed chart and tallies. test/audit.py checks printed charts
@@ -207,3 +209,4 @@ Of any amendment that isn't refused:
 - Writing the saved file: its format, that it does replace what it may, and that a crash or a second
   run leaves the old tallies or the new ones, and never a part. An amendment doesn't undo what
   another run saved to its file meanwhile.
+- That the run fails if saving does, and so prints no chart.
