@@ -47,3 +47,61 @@ All start from example/linden.json in 2027, and **none gives a warning**. The wo
 9. **A late closure doesn't reach a next year that's already dealt.** Deal 2028, and then amend 2027
    to close 27 to 31 December. The 15 lost sessions aren't owed in 2028, even after amending it.
    Only dealing 2028 afresh passes them on. Should an amendment be able to take corrected tallies?
+
+## 2027-01-07, at 33e0c95: one small bug
+
+### The bug: a Turkish name loses its tally when its case changes
+- **Input.** In example/linden.json, rename Farah to `YILMAZ`, and deal 2027 with `--save a`. It has
+  24 popular sessions and 61 ordinary ones. Retype it as `Yılmaz`, and deal 2028 with `--carry a`.
+- **The right answer.** It opens with 24 and 61. README.md says that two names are the same if they
+  differ only in case, and SPEC.md that tallies carry exactly.
+- **What the program did.** It warned that Yılmaz "has no tally", and opened it from zero. Yılmaz
+  got the year's first 25 popular sessions, and 49 in all, where Haddad got 24. If both files also
+  give it `"starts_like": "Haddad"`, there's no warning, and it opens with Haddad's 25 and 60.
+
+`ÇELİK` and `Çelik` lose the tally too. An amendment takes the retyped name for a move, and one
+building file may list both spellings. `YILMAZ` and `Yilmaz` do match, as do `WEISS` and `Weiß`,
+and the Greek and Vietnamese names that I tried.
+
+### What I tried
+I looked where the review above didn't.
+- The release, built as README.md says: moved, through a link, with an empty environment, another
+  locale and time zone, and a `calendar.py` in the working folder and on `PYTHONPATH`.
+- Files saved by four earlier versions, built from the history, and the gaps that README.md and
+  NOTES.md name.
+- 150 random buildings, comparing runs that should agree: regrouped sessions, repeated wishes,
+  reordered and respelled households, a move undone, a closure called off, and the version before
+  `regular`.
+- Options in any order, odd paths, closed streams, and building files in Windows encodings.
+- 300 amendments that were sent a signal, of which 274 stopped early. Each left the old file or the
+  new one, and could be run again.
+- Sixty years with six moves in each, and 3,000 warnings through a slow pipe. Nothing was lost.
+
+### For the owner to decide
+As above, these aren't bugs, they start from example/linden.json in 2027, and **none gives a
+warning**. The worst come first.
+
+10. **A regular time can leave a neighbor with no laundry at all.** Let Haddad rule out all but
+    Tuesday mornings, and it gets all 50. Give Farah README.md's `regular`, and Haddad gets no
+    session all year. Should the caretaker be warned of a household that gets none?
+11. **A regular time is paid back for years after it ends.** Add 24 households, and give Farah
+    Tuesday mornings from 2027 to 2029. From 2030 to 2033 Farah gets no ordinary session, and waits
+    up to six weeks to wash, while Haddad gets about 22 a year. Should that lead lapse?
+12. **`--carry` takes a file that `--amend` calls damaged.** Change Haddad's saved popular count
+    from 25 to 2. In 2028 Haddad gets 47 popular sessions, and Farah 26. Should there be a warning?
+13. **Another building's file is accepted if the names match,** as flat numbers would. Save a copy
+    of the building as Brf Eken, with its households reversed. Linden can carry that file, or amend
+    it, which changes 840 of the names on Linden's door. Should that be refused?
+14. **Tidying away past closures counts their sessions as had.** Remove the three with dates, and
+    amend until 17 October. The 49 sessions that were lost now count as had, and aren't owed. Should
+    an amendment say which kept sessions it reopens?
+15. **A renamed household isn't owed a loss that's entered late.** Rename Farah to Farah-Ek, with
+    `starts_like`, kept until 31 August. Then close 16 to 31 August, kept until 30 September. The
+    three lost sessions are owed to the old name, and Farah-Ek's "Before" counts them as had. Should
+    a rename differ from a move?
+16. **A wish with the wrong year is ignored.** Write Ek's holiday as 2026, and Ek gets four sessions
+    while it's away. Should dates outside the year get a warning?
+17. **The advice for a file without a chart can replace the chart on the door.** `--amend` refuses
+    one from the first version (0f5f1e9), and says to deal and save the year again. That changes 420
+    of the 1,095 names. The later versions' charts of the sample came out the same. Should the
+    message say to compare the two?
