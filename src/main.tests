@@ -602,3 +602,67 @@ test "after a day's absence, starts_like replaces a tally with what it was owed"
     expect back.stdout.count("A             122 ") == 1
   })
 }
+
+const sample: [u8] = embed "../example/linden.json"
+
+// Writes the sample building, with each pair's first text replaced by its second.
+fn write_sample(changes: [(Str, Str)]) {
+  var file = sample.utf8_lossy()
+  for (before, after) in changes {
+    expect file.count(before) == 1
+    file = file.replace(before, after)
+  }
+
+  write_file("in", file)
+}
+
+// The file a has the sample's 2027.
+fn with_sample(scene: fn()) {
+  with_tool(() => {
+    write_sample([])
+    expect_warnings(run_command("in 2027 --save a"), "")
+    scene()
+  })
+}
+
+fn amend_until(day: Str) -> CommandResult {
+  run_command("in 2027 --amend a --keep-until 2027-{day} --save a")
+}
+
+fn expect_warnings(result: CommandResult, warnings: Str) {
+  expect result.stderr == warnings
+  expect result.exit_code == 0 and result.stdout.starts_with("Laundry rota for ")
+}
+
+const olsson_for_chen: (Str, Str) = (`"Chen", "weeks": "even"`, `"Olsson", "starts_like": "Chen"`)
+
+const june_leak: (Str, Str) =
+  (`"closures": [`, `"closures": [{"dates": "2027-06-09", "reason": "Leak"},`)
+
+test "a later amendment can't move a household out early" with scenarios {
+  with_sample(() => {
+    write_sample([olsson_for_chen])
+    expect_warnings(amend_until("08-31"), "")
+
+    write_sample([olsson_for_chen, june_leak])
+    before = read_file("a")
+    early = amend_until(each("06-30", "08-27"))
+    expect early.exit_code == 1 and read_file("a") == before
+    expect early
+      == refusal("a: Chen was taken out, but still has sessions: keep until 2027-08-28 or later")
+    expect_warnings(amend_until("08-28"), "")
+  })
+}
+
+test "a move is brought forward by listing the household again, and then removing it"
+    with scenarios {
+  with_sample(() => {
+    write_sample([olsson_for_chen])
+    direct = run_command("in 2027 --amend a --keep-until 2027-06-30")
+    expect_warnings(amend_until("08-31"), "")
+    write_sample([])
+    expect_warnings(amend_until("06-30"), "")
+    write_sample([olsson_for_chen])
+    expect direct.exit_code == 0 and amend_until("06-30") == direct
+  })
+}
