@@ -25,8 +25,11 @@ Mistake is Shown {
 // `from_carried` has the new households that open as they would in a run with --carry.
 pub data Amended { plan: Plan, from_carried: List<Household> }
 
+// `closed` has the tallies that were saved with the chart. Its old ones are those of the households
+// that weren't listed then.
 pub fn amend(
   saved: Door,
+  closed: Carried,
   until: time.Date,
   sessions: [Session],
   households: [Household],
@@ -44,6 +47,7 @@ pub fn amend(
   claim if succeeds { are_seated(result.plan.members, households, saved, until) }
   claim if succeeds { door.have_different_names(result.plan.members) }
   claim if succeeds { keeps_every_turn(result.plan, saved, until) }
+  claim if succeeds { keeps_every_move(result.plan, saved, closed, households) }
   claim if succeeds { deals_the_rest(result.plan, households, until) }
   claim if succeeds {
     every entry in result.plan.rota.entries { is_wanted(entry, households) }
@@ -320,6 +324,27 @@ spec fn keeps_every_turn(plan: Plan, saved: Door, until: time.Date) -> Bool {
             door.openings(plan.members),
           )
       }
+  }
+}
+
+spec fn is_still_out(name: Str, closed: Carried, households: [Household]) -> Bool {
+  ledger.is_old(name, closed)
+    and every household in households { not ledger.is_same_name(household.name, name) }
+}
+
+// Whatever the date is, a household that was taken out keeps all its sessions unless it's listed.
+spec fn keeps_every_move(
+  plan: Plan,
+  saved: Door,
+  closed: Carried,
+  households: [Household],
+) -> Bool {
+  saved.turns.size == plan.rota.entries.size and every at, turn in saved.turns {
+    every who, member in saved.members {
+      if turn.outcome.named() == who and is_still_out(member.name, closed, households) {
+        have_same_name(turn.outcome, saved.members, plan.rota.entries[at].outcome, plan.members)
+      }
+    }
   }
 }
 

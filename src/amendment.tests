@@ -31,8 +31,9 @@ fn Dealt.saved(self) -> ledger.Ledger { @plan.to_ledger(2027, @house.households)
 
 fn Dealt.amended(self, until_day: Int, house: Building) -> Dealt {
   until = day_at("2027-01-{until_day.zero_pad(2)}").date
-  saved = door.read(@saved().to_text(), 2027)
-  Amended { plan, from_carried } = amend(saved, until, sessions_in(house), house.households)
+  saved = ledger.read(@saved().to_text(), 2027)
+  Amended { plan, from_carried } =
+    amend(door.chart_of(saved), saved.carried(), until, sessions_in(house), house.households)
   Dealt { house, plan, from_carried }
 }
 

@@ -124,20 +124,17 @@ Mistake is Shown {
   }
 }
 
-// Reads the chart that was saved for `year`.
-pub fn read(source: [u8], year: Year) -> Door {
+// Returns the chart that was saved, if it can be amended.
+pub fn chart_of(saved: Ledger) -> Door {
   claim if succeeds {
-    ledger.read(source, year) returns saved
-      and identical(saved.door, result)
-      and saved.is_carried == (result.carried is not none)
+    identical(saved.door, result) and saved.is_carried == (result.carried is not none)
   }
 
   claim if succeeds { have_different_names(result.members) }
 
-  saved = ledger.read(source, year)
   door = saved.door else fail Mistake.no_chart
   building.check_names(as_households(door.members)) catch _ { fail Mistake.damaged }
-  if not door.is_well_formed(year) or not door.adds_up_to(saved) { fail Mistake.damaged }
+  if not door.is_well_formed(saved.year) or not door.adds_up_to(saved) { fail Mistake.damaged }
   door
 }
 

@@ -15,6 +15,8 @@ fn saved_week() -> Ledger {
   plan.to_ledger(2027, house.households)
 }
 
+fn read(source: [u8], year: Year) -> Door { chart_of(ledger.read(source, year)) }
+
 test "a chart is read back, but only for its own year" {
   saved = saved_week()
   expect read(saved.to_text(), 2027) == saved.door

@@ -240,12 +240,13 @@ fn amend_year(
 ) -> Plan {
   proved require timetable.are_in_order(sessions)
   claim rota.deal.calls.size <= 1
-  claim before amendment.amend(saved, until, given, households) {
+  claim before amendment.amend(saved, closed, until, given, households) {
     until == original.until
       and given == sessions
       and households == house.households
-      and door.read(original.source, year) returns read
-      and identical(saved, read)
+      and ledger.read(original.source, year) returns read
+      and identical(read.door, saved)
+      and identical(read.carried(), closed)
   }
 
   claim if succeeds {
@@ -259,7 +260,7 @@ fn amend_year(
   }
 
   claim if succeeds {
-    any amendment.amend(saved, until, _, _) returned _ {
+    any amendment.amend(saved, _, until, _, _) returned _ {
       every household in house.households {
         if amendment.is_from_carried(household, saved, until)
             and ledger.opens_with_old_tally(household, saved.carried else Carried {}) {
@@ -270,8 +271,9 @@ fn amend_year(
   }
 
   Original { file, source, until } = original
-  saved = door.read(source, year) catch e { fail Failure { message: "{file}: {e}" } }
-  amended = amendment.amend(saved, until, sessions, house.households) catch e {
+  tallies = ledger.read(source, year) catch e { fail Failure { message: "{file}: {e}" } }
+  saved = door.chart_of(tallies) catch e { fail Failure { message: "{file}: {e}" } }
+  amended = amendment.amend(saved, tallies.carried(), until, sessions, house.households) catch e {
     fail Failure { message: "{file}: {e}" }
   }
 

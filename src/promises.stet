@@ -5,7 +5,7 @@ import ./almanac { Day }
 import ./amendment
 import ./building { Building, Slot }
 import ./door { Door, Plan }
-import ./ledger
+import ./ledger { Carried }
 import ./rota { Entry, Tally }
 import ./timetable { Session }
 
@@ -160,16 +160,23 @@ proof fn dealt_in_order_of_time(entries: [Entry], at: Int, opening: Tally, who: 
   }
 }
 
-fn amended_year(house: Building, days: [Day], saved: Door, until: time.Date) -> Plan {
+fn amended_year(
+  house: Building,
+  days: [Day],
+  saved: Door,
+  closed: Carried,
+  until: time.Date,
+) -> Plan {
   proved require almanac.is_in_order(days), door.have_different_names(saved.members)
 
-  amendment.amend(saved, until, timetable.sessions_of(house, days), house.households).plan
+  amendment.amend(saved, closed, until, timetable.sessions_of(house, days), house.households).plan
 }
 
 pub proof fn amended_room_is_never_shared(
   house: Building,
   days: [Day],
   saved: Door,
+  closed: Carried,
   until: time.Date,
   day: Day,
   minute: Int,
@@ -177,7 +184,7 @@ pub proof fn amended_room_is_never_shared(
   neighbor: Int,
 ) {
   require almanac.is_in_order(days), door.have_different_names(saved.members), me != neighbor
-  claim if amended_year(house, days, saved, until) returns plan {
+  claim if amended_year(house, days, saved, closed, until) returns plan {
     not (has_room(plan.rota.entries, me, day, minute)
       and has_room(plan.rota.entries, neighbor, day, minute))
   }
@@ -187,13 +194,14 @@ pub proof fn no_amended_minute_is_unwanted_or_closed(
   house: Building,
   days: [Day],
   saved: Door,
+  closed: Carried,
   until: time.Date,
   day: Day,
   minute: Int,
   me: Int,
 ) {
   require almanac.is_in_order(days), door.have_different_names(saved.members)
-  claim if amended_year(house, days, saved, until) returns plan
+  claim if amended_year(house, days, saved, closed, until) returns plan
       and has_room(plan.rota.entries, me, day, minute) {
     not is_closed(house, day, minute)
       and not (house.households.get(me) is some(household) and household.rules_out(day, minute))
@@ -205,6 +213,7 @@ pub proof fn my_session_stays_mine(
   house: Building,
   days: [Day],
   saved: Door,
+  closed: Carried,
   until: time.Date,
   at: Int,
   me: Int,
@@ -214,7 +223,7 @@ pub proof fn my_session_stays_mine(
   require 0 <= at < saved.turns.size, 0 <= me < saved.members.size
   require saved.turns[at].outcome.named() == me, saved.turns[at].date <= until
   require saved.turns[at].start <= minute < saved.turns[at].end
-  claim if amended_year(house, days, saved, until) returns plan {
+  claim if amended_year(house, days, saved, closed, until) returns plan {
     every entry in plan.rota.entries {
       if entry.session.day.date == saved.turns[at].date and entry.session.hours.has(minute) {
         entry.outcome.named() is some(who)
