@@ -9,6 +9,10 @@
   same year? The owner's answer on short absences is to keep today's behavior, "however short the
   absence was". But today that household is still on the chart, and keeps its own tally. For now it
   still does.
+- Should rule 15 also protect a file that an amendment replaces without amending it? After
+  `--amend a --save b`, amending `a` again and saving to `b` replaces the moves that only `b` has.
+  The ticket says that this case (2 in REVIEWS.md) needs no change, so for now a move is only
+  protected in the file that's amended.
 
 ## Rules that must always hold
 1. Nobody else has the laundry room during my session.
@@ -31,6 +35,8 @@
 12. A run without `--amend` never replaces an amended file.
 13. A building file without `regular` gives the same chart and tallies as before there was one.
 14. A regular session counts in my tally like any other of its kind.
+15. Once my move is entered in a file, no amendment of it gives away my remaining sessions unless it
+    lists me again.
 
 ## Other rules
 - A year is the calendar year, with ISO week numbers. So 1 January 2027 is in week 53.

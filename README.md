@@ -48,6 +48,16 @@ September, and its "Before" is Chen's whole tally at the end of August. If you m
 or forgot `starts_like`, correct the file and run the same command again. That works because a
 household that an amendment added counts as never added until a kept session names it.
 
+Once Chen is taken out, an amendment that would give away one of its sessions, even a lost one, is
+refused, and says which date to keep until. So enter a leak in June with `--keep-until 2027-08-31`.
+A newcomer's own moving day isn't remembered: if you keep until an earlier date than Olsson's move,
+and that isn't refused, Olsson can get sessions before it has moved in.
+
+**Bringing a move forward** takes two amendments. If Chen now leaves on 30 June, list Chen again in
+place of Olsson, and amend with `--keep-until 2027-06-30`. Then replace Chen with Olsson once more,
+and run the same command. If others that were taken out still have sessions after that date, list
+them again too, and then take each out with its own date, earliest first.
+
 - Households on the saved chart keep their "Before", whatever their `starts_like` says.
 - A new household that doesn't start like one on the chart opens as in a run with `--carry`, from
   what this year carried, if anything.
@@ -166,6 +176,8 @@ Of any amendment that isn't refused:
 - Through the date, each session has the name that it had, or none. That household has it if it's
   open, and loses it if it's closed. It makes up for a loss exactly if it did before and the
   household is still owed one of that kind.
+- A household that wasn't listed when the file was saved, and still isn't, keeps every session that
+  names it, whatever the date is.
 - After the date, only listed households are named. The rules above on free, popular, regular and
   closed sessions hold among them, and the kept sessions count.
 - Households on the saved chart stay on it with their opening tallies, except for one that an

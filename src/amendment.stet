@@ -8,12 +8,17 @@ import ./rota { Entry, Outcome, Tally }
 import ./times { Hours }
 import ./timetable { Session }
 
-pub type Mistake = other_sessions | ruled_out(name: Text, date: time.Date, hours: Hours)
+pub type Mistake =
+  | other_sessions
+  | early_move(name: Text, last_session: time.Date)
+  | ruled_out(name: Text, date: time.Date, hours: Hours)
 
 Mistake is Shown {
   fn text(self) -> LogLine {
     match self {
       :other_sessions => "the sessions' hours, days or popularity differ from the saved chart's"
+      :early_move(name, date) =>
+        "an earlier amendment took out {name}, which still has sessions: keep until {date} or later"
       :ruled_out(name, date, hours) => {
         advice: LogLine = "give the wish `dates`, or keep less"
         "the kept session on {date}, {hours}, is one that {name} now rules out: {advice}"
@@ -68,6 +73,7 @@ pub fn amend(
   }
 
   check_sessions(saved, sessions)
+  check_moves(saved, closed, until, households)
   kept_count = count_through(until, sessions)
   kept = saved.turns[..kept_count].map(turn => turn.outcome)
   standing = rota.keep(sessions[..kept_count], kept, door.openings(saved.members)).closing
@@ -91,6 +97,28 @@ fn check_sessions(saved: Door, sessions: [Session]) {
   if saved.turns.size != sessions.size { fail Mistake.other_sessions }
   for at, turn in saved.turns {
     if not turn.is_for(sessions[at]) { fail Mistake.other_sessions }
+  }
+}
+
+// The refusal names the latest session, so that keeping until its date is enough for everybody.
+fn check_moves(saved: Door, closed: Carried, until: time.Date, households: [Household]) {
+  claim succeeds == every turn in saved.turns {
+    every who, member in saved.members {
+      if turn.outcome.named() == who and is_still_out(member.name, closed, households) {
+        turn.date <= until
+      }
+    }
+  }
+
+  listed = households.map(household => unicode.name_key(household.name))
+  is_out = saved.members.map(
+    member => not listed.has(unicode.name_key(member.name))
+      and ledger.has_old_tally(closed, member.name)
+  )
+  theirs = saved.turns.filter(turn => turn.outcome.named() is some(who) and is_out[who])
+  latest = theirs.max_by(turn => (turn.date, turn.start)) else return
+  if latest.date > until and latest.outcome.named() is some(who) {
+    fail Mistake.early_move(saved.members[who].name, latest.date)
   }
 }
 

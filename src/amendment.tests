@@ -182,6 +182,28 @@ test "an added household is only kept once a kept session names it" {
   named_once = added.amended(8, house_of(named("AB") + "," + like("X", "A"), friday_leak))
   expect named_once.plan.members[2].opening == Tally {} and named_once.from_carried == []
   expect named_once.amended(8, first.house).plan.names() == ["A", "B", "X"]
-  expect named_once.amended(8, first.house).amended(7, first.house).chart() == first.chart()
+  expect named_once.amended(8, first.house).amended(7, first.house) fails Mistake.early_move("X", _)
+  expect named_once.amended(7, first.house).chart() == first.chart()
   expect named_once.amended(7, first.house).saved().tallies.keys() == ["A", "B"]
+}
+
+test "a move keeps its date, even for a lost session, unless the household is listed again" {
+  without_b = house_of(named("AC"), tuesday_leak)
+  moved = fresh(house_of(named("ABC"))).amended(6, without_b)
+  expect moved.chart().starts_with("A (B) C A C ")
+  expect moved.amended(4, without_b) fails Mistake.early_move("B", _)
+  expect moved.amended(5, without_b).chart() == moved.chart()
+  expect moved.amended(9, without_b).amended(4, without_b) fails Mistake.early_move("B", _)
+  expect moved.amended(4, house_of(named("AbC"))) succeeds
+}
+
+test "of several that were taken out, the one with the latest session by the clock is named" {
+  slots = `{"hours":"07:00-10:00"},` + evenings
+  only_c = house_of(named("C"), slots: slots)
+  moved = fresh(house_of(named("CDAB"), slots: slots)).amended(5, only_c)
+
+  // A day's evening is dealt before its morning.
+  expect moved.chart().starts_with("C D A B C C ")
+  expect moved.amended(4, only_c) fails Mistake.early_move("A", _)
+  expect moved.amended(4, house_of(named("CA"), slots: slots)) fails Mistake.early_move("B", _)
 }

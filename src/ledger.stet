@@ -183,7 +183,7 @@ fn tally_name(carried: Carried, household: Household) -> Text {
   if find_tally(carried.tallies, own) is none or has_old_tally(carried, own) { other } else { own }
 }
 
-fn has_old_tally(carried: Carried, name: Str) -> Bool {
+pub fn has_old_tally(carried: Carried, name: Str) -> Bool {
   claim result == is_old(name, carried)
 
   key = unicode.name_key(name)

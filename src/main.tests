@@ -648,8 +648,9 @@ test "a later amendment can't move a household out early" with scenarios {
     before = read_file("a")
     early = amend_until(each("06-30", "08-27"))
     expect early.exit_code == 1 and read_file("a") == before
-    expect early
-      == refusal("a: Chen was taken out, but still has sessions: keep until 2027-08-28 or later")
+    expect early == refusal(
+      "a: an earlier amendment took out Chen, which still has sessions: keep until 2027-08-28 or later"
+    )
     expect_warnings(amend_until("08-28"), "")
   })
 }

@@ -141,7 +141,7 @@ def sessions_on(building, report, year):
 
 
 # A year as it stands on the door. `names` is the order of its tables, and `added` came by amendment.
-Door = collections.namedtuple("Door", "report names added opening closing")
+Door = collections.namedtuple("Door", "report names listed added opening closing")
 
 # What a year was dealt from: the counts, who had a tally, and who was there the year before.
 Carried = collections.namedtuple("Carried", "counts known last_year")
@@ -164,8 +164,34 @@ def keep_session(building, date, session, text, counts):
     return name + star + " +" * makes_up, name
 
 
+def audit_refusal(building, year, until):
+    """Returns the message of an amendment that has to be refused."""
+    saved = pathlib.Path(f"{year}.json").read_bytes()
+    result = run(building, year, "--amend", f"{year}.json", "--keep-until", str(until))
+    assert (result.returncode, result.stdout) == (1, "") and pathlib.Path(f"{year}.json").read_bytes() == saved
+    return result.stderr
+
+
+def audit_moves(building, year, until, door):
+    """Returns the date to keep until, which is the refusal's if `until` would bring a move forward."""
+    out = set(door.names) - door.listed - {household["name"] for household in building["households"]}
+    at_risk = [
+        (date, session["hours"], name)
+        for date, session, text in sessions_on(building, door.report, year)
+        for name in CELL.fullmatch(text).group("holder", "loser")
+        if date > until and name in out
+    ]
+    if not at_risk:
+        return until
+    date, _, name = max(at_risk)
+    message = audit_refusal(building, year, until).replace('"', "")
+    assert f"took out {name}," in message and f"keep until {date} or later" in message, message
+    return date
+
+
 def audit_amendment(building, year, until, door, carried):
     """Amends the chart, and returns the new one, or the same one if that had to be refused."""
+    until = audit_moves(building, year, until, door)
     listed = {household["name"]: household for household in building["households"]}
     counts, kept, named, is_refused = copy_of(door.opening), [], set(), False
     for date, session, text in sessions_on(building, door.report, year):
@@ -193,12 +219,11 @@ def audit_amendment(building, year, until, door, carried):
             opening[name, is_popular] = source[like, is_popular].copy()
             closing[name, is_popular] = source[like, is_popular].copy()
 
-    saved = pathlib.Path(f"{year}.json").read_bytes()
-    result = run(building, year, "--amend", f"{year}.json", "--keep-until", str(until))
     if is_refused:
-        assert (result.returncode, result.stdout) == (1, "") and pathlib.Path(f"{year}.json").read_bytes() == saved
+        audit_refusal(building, year, until)
         return door
 
+    result = run(building, year, "--amend", f"{year}.json", "--keep-until", str(until))
     assert result.returncode == 0, result.stderr
     assert result.stdout.splitlines()[1] == f"Amended, and kept until {until}"
     audit_warnings(result.stderr, from_zero, from_old)
@@ -209,13 +234,13 @@ def audit_amendment(building, year, until, door, carried):
     names = list(listed) + [name for name in on_chart if name not in listed]
     audit_tallies(result.stdout, names, opening, closing)
     added = {name for name in names if name in door.added or name not in on_chart}
-    return Door(result.stdout, names, added, opening, closing)
+    return Door(result.stdout, names, set(listed), added, opening, closing)
 
 
 def audit_amendments(building, year, door, carried, everybody, times):
-    """Amends the year again and again, and returns its last chart and the households that stayed."""
+    """Amends the year again and again, and returns its last chart."""
     dates = [date for date, _ in read_chart(door.report, year)]
-    fresh, stayed = door, door.names
+    fresh = door
     door = audit_amendment(building, year, random.choice(dates), door, carried)
     assert door.report.splitlines()[2:] == fresh.report.splitlines()[1:]
 
@@ -231,10 +256,8 @@ def audit_amendments(building, year, door, carried, everybody, times):
         closures = random.sample(building["closures"], len(building["closures"]) - 1) + [{**random_when([year]), "reason": "Leak"}]
         changed = {**building, "households": households, "closures": closures}
         until = random.choice([dates[0], dates[-1], *random.sample(dates, 6)])
-        amended = audit_amendment(changed, year, until, door, carried)
-        if amended is not door:
-            door, stayed = amended, [household["name"] for household in households]
-    return door, stayed
+        door = audit_amendment(changed, year, until, door, carried)
+    return door
 
 
 def audit(building, years, households_by_year=None, amendments=0):
@@ -260,8 +283,8 @@ def audit(building, years, households_by_year=None, amendments=0):
         audit_tallies(report, names, before, counts)
 
         if amendments:
-            door, stayed = audit_amendments(building, year, Door(report, names, set(), before, counts), carried, everybody, amendments)
-            counts, known, last_year = door.closing, known | set(door.names), set(stayed)
+            door = audit_amendments(building, year, Door(report, names, set(names), set(), before, counts), carried, everybody, amendments)
+            counts, known, last_year = door.closing, known | set(door.names), door.listed
 
     for year in years:
         os.remove(f"{year}.json")  # The next building starts afresh.
