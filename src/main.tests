@@ -667,3 +667,32 @@ test "a move is brought forward by listing the household again, and then removin
     expect direct.exit_code == 0 and amend_until("06-30") == direct
   })
 }
+
+const as_eken: (Str, Str) = ("Brf Linden", "Brf Eken")
+
+fn other_building_warning(saved: Str, own: Str) -> Text {
+  "laundry-rota: a was saved for \"{saved}\", and this is \"{own}\": check that it's the right file\n"
+}
+
+test "another building's year doesn't replace my tallies" with scenarios {
+  with_sample(() => {
+    before = read_file("a")
+    write_sample([as_eken])
+    result = run_command("in 2027 --save a")
+    expect result.exit_code == 1 and read_file("a") == before
+    expect result == refusal(
+      `won't replace a, which was saved for "Brf Linden": save "Brf Eken" to another file`
+    )
+  })
+}
+
+test "a renamed building is warned, and can go on in a new file" with scenarios {
+  with_sample(() => {
+    write_sample([as_eken])
+    warning = other_building_warning("Brf Linden", "Brf Eken")
+    expect_warnings(run_command("in 2028 --carry a --save b"), warning)
+    expect_warnings(run_command("in 2029 --carry b"), "")
+    expect_warnings(run_command("{amend_march} --save c"), warning)
+    expect_warnings(run_command("in 2028 --carry c"), "")
+  })
+}
