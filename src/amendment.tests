@@ -27,7 +27,7 @@ fn fresh(house: Building, carried: Carried? = none) -> Dealt {
   }
 }
 
-fn Dealt.saved(self) -> ledger.Ledger { @plan.to_ledger(2027, @house.households) }
+fn Dealt.saved(self) -> ledger.Ledger { @plan.to_ledger(2027, @house.name, @house.households) }
 
 fn Dealt.amended(self, until_day: Int, house: Building) -> Dealt {
   until = day_at("2027-01-{until_day.zero_pad(2)}").date

@@ -57,11 +57,12 @@ fn turn_of(entry: Entry) -> Turn {
   Turn { date: day.date, start: hours.start, end: hours.end, is_popular, outcome: entry.outcome }
 }
 
-pub fn Plan.to_ledger(self, year: Year, households: [Household]) -> Ledger {
+pub fn Plan.to_ledger(self, year: Year, building_name: Label, households: [Household]) -> Ledger {
   require @members.size == @rota.closing.size
   proved require building.have_different_names(households), @lists(households)
   proved require have_different_names(@members)
   claim result.year == year and result.is_carried == (@carried is not none)
+  claim result.building == building_name
   claim identical(
     result.carried(),
     ledger.closed(
@@ -90,7 +91,7 @@ pub fn Plan.to_ledger(self, year: Year, households: [Household]) -> Ledger {
     ledger.closed(@carried_with_leavers(listed), households, @rota.closing[..listed])
   turns = @rota.entries.map(entry => turn_of(entry))
   door = Door { carried: @carried, members: @members, turns, is_amended: @is_amended }
-  Ledger { year, is_carried: @carried is not none, tallies, absent, door }
+  Ledger { year, building: building_name, is_carried: @carried is not none, tallies, absent, door }
 }
 
 // Those that left during the year are handed on like those that left before it.

@@ -12,7 +12,7 @@ fn saved_week() -> Ledger {
     rota: rota.deal(sessions, house.households, openings(members)),
   }
 
-  plan.to_ledger(2027, house.households)
+  plan.to_ledger(2027, house.name, house.households)
 }
 
 fn read(source: [u8], year: Year) -> Door { chart_of(ledger.read(source, year)) }

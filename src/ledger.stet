@@ -2,13 +2,14 @@
 import json { Json }
 import unicode
 import ./almanac { Year }
-import ./building { Household }
+import ./building { Household, Label }
 import ./door { Door }
 import ./rota { Count, Tally }
 
 // The tallies at the end of a year, by household. Those of households that have left are kept.
 pub data Ledger {
   year: Year,
+  building: Label? = none,   // The building's name. Older files don't have it.
   is_carried: Bool = false,  // The year was dealt with --carry. Older files don't say.
   tallies: Map<Text, Tally>,
   absent: List<Text> = [],  // Who has a tally but wasn't in the building. Older files don't say.

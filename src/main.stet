@@ -143,6 +143,8 @@ fn save(path: Path, tallies: Ledger, original: Original?) {
     claim if succeeds and existing is some(bytes) and not bytes.is_empty() {
       json.decode_strict<Ledger>(bytes) returns replaced
         and replaced.year == tallies.year
+        and (replaced.building is not some(owner)
+          or (tallies.building is some(own) and ledger.is_same_name(owner, own)))
         and (tallies.is_carried or not replaced.is_carried)
         and (tallies.is_amended() or not replaced.is_amended())
     }
@@ -338,7 +340,7 @@ fn run(options: Options) {
   claim before save(_, saved, _) {
     last plan_year returned plan
       and last read_building returned house
-      and identical(saved, plan.to_ledger(options.year, house.households))
+      and identical(saved, plan.to_ledger(options.year, house.name, house.households))
   }
 
   claim before save(_, saved, _) {
@@ -347,6 +349,10 @@ fn run(options: Options) {
 
   claim before save(_, saved, _) {
     options.amend is not none or saved.is_carried == (options.carry is not none)
+  }
+
+  claim before save(_, saved, _) {
+    last read_building returned house and saved.building == house.name
   }
 
   claim before save(path, _, _) { options.save is some(file) and path == file.path() }
@@ -372,7 +378,7 @@ fn run(options: Options) {
 
   // This comes first, so that no chart goes on the door without its tallies.
   if options.save is some(file) {
-    save(file.path(), plan.to_ledger(options.year, house.households), original)
+    save(file.path(), plan.to_ledger(options.year, house.name, house.households), original)
   }
 
   var title = "Laundry rota for {house.name}, {options.year}\n"

@@ -265,7 +265,7 @@ test "a saved file keeps its format, down to the names of the weekly times" with
     saved = read_file("b") else panic("it was saved")
     (tallies, chart) = saved.cut_text(`,"door":`)
     expect tallies
-      == `{"year":2028,"is_carried":true,`
+      == `{"year":2028,"building":"Linden","is_carried":true,`
         + `"tallies":{"A":{"popular":{"had":61,"lost":4,"made_up":3},`
         + `"ordinary":{"had":5,"lost":1,"made_up":0},"latest":"2028-12-18",`
         + `"by_time":{"monday 17:00-21:00":61},`
