@@ -37,6 +37,7 @@
 14. A regular session counts in my tally like any other of its kind.
 15. Once my move is entered in a file, no amendment of it gives away my remaining sessions unless it
     lists me again.
+16. A run never replaces tallies that are known to be another building's.
 
 ## Other rules
 - A year is the calendar year, with ISO week numbers. So 1 January 2027 is in week 53.
@@ -79,10 +80,11 @@
 - `--carry` only takes the tallies of the year before. Without it, everybody starts from zero.
 - `--save` only replaces an empty file or the same year's tallies. If saving fails, no chart is
   printed.
-- A run with `--carry` replaces any tallies of its year that weren't amended, whichever file they
-  were carried from.
-- An amendment replaces any tallies of its year, amended or not, but carried ones only if its own
-  were carried. It's refused if it saves to the file that it amends, and that has changed meanwhile.
+- A run with `--carry` replaces any tallies of its year and building that weren't amended, whichever
+  file they were carried from.
+- An amendment replaces any tallies of its year and building, amended or not, but carried ones only
+  if its own were carried. It's refused if it saves to the file that it amends, and that has changed
+  meanwhile.
 - A kept session that's closed is lost by its holder even if the holder now rules it out.
 - A household that's no longer listed has no wishes. If it's listed again in the same year, it goes
   on from its own tally.

@@ -20,6 +20,10 @@ In the chart, `*` marks a popular session and `+` one that makes up for a loss:
 Tallies that were dealt with `--carry` are only replaced by a run with `--carry`. Without it, the
 run is refused and the file stays as it was. To start afresh, remove the file.
 
+A saved file has the building's name, which is compared like a household's. `--save` refuses to
+replace a file that was saved under another name. `--carry` and `--amend` only warn of one, so a
+building that's renamed can go on by saving to a new file.
+
 The exit code is 1 for a problem with a file, and 2 for a wrong command line.
 
 ## Amending the chart on the door
@@ -126,6 +130,8 @@ mend both, deal that year again with the same files, `--carry` and `--save`.
 A file from before `--amend` has no chart, so it can be carried but not amended. Deal and save the
 year again first, from the building file that the chart on the door came from.
 
+A file without the building's name counts as any building's, until it's saved again.
+
 ## What's proved
 
 These hold for every run that succeeds, whatever the building and the carried tallies. The proofs
@@ -166,6 +172,8 @@ Of a year that's dealt afresh:
 - `--save` records whether `--carry` was given. It only replaces an empty file or the same year's
   tallies, and never carried ones in a run without `--carry`, or an amended file in a run without
   `--amend`. Nothing else writes a file.
+- `--save` records the building's name, and never replaces a file that has another. Carrying or
+  amending such a file gets a warning.
 - What's saved has each session with its outcome, each opening tally, and what was carried.
 
 Of any amendment that isn't refused:
@@ -216,7 +224,7 @@ Of any amendment that isn't refused:
 - Turning the result into the printed chart and tallies. test/audit.py checks printed charts
   against the rules, for up to twelve years with households that move, for years that are amended
   again and again, and for 300 households.
-- The warning about a newcomer that starts from zero, the printing of both warnings, and that
+- The warning about a newcomer that starts from zero, the printing of all warnings, and that
   nobody else gets one.
 - Writing the saved file: its format, that it does replace what it may, and that a crash or a second
   run leaves the old tallies or the new ones, and never a part. An amendment doesn't undo what

@@ -25,6 +25,15 @@ pub fn Ledger.carried(self) -> Carried { Carried { tallies: @tallies, absent: @a
 
 pub fn Ledger.is_amended(self) -> Bool { @door is some(saved) and saved.is_amended }
 
+// Returns the name that it was saved under, if that's known and isn't `name`.
+pub fn Ledger.other_building(self, name: Str) -> Label? {
+  claim (result is not none) == (@building is some(owner) and not is_same_name(owner, name))
+  claim result is none or result == @building
+
+  owner = try @building
+  if unicode.name_key(owner) == unicode.name_key(name) { none } else { owner }
+}
+
 pub type Mistake =
   | wrong_year(found: Int, needed: Int)
   | impossible_count(Text)

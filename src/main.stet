@@ -34,6 +34,7 @@ Options is cli.Cli {
 type Failure { message: LogLine }
 
 claim never uses files except [files.read, save]
+claim never uses ledger.read except [read_ledger, save]
 
 fn read_building(file: cli.File) -> Building {
   claim if succeeds {
@@ -44,6 +45,31 @@ fn read_building(file: cli.File) -> Building {
 
   source = io.read(file.path()) catch e { fail Failure { message: "{e}" } }
   building.read(source) catch e { fail Failure { message: "{file}: {e}" } }
+}
+
+// Another building's name is only a warning here, so that a renamed building can go on.
+fn read_ledger(file: cli.File, source: [u8], year: Int, house: Building) -> Ledger {
+  claim if succeeds {
+    ledger.read(source, year) returns saved and identical(result, saved)
+  }
+
+  claim if succeeds
+      and result.building is some(owner)
+      and not ledger.is_same_name(owner, house.name) {
+    warn_of_other_building(_, owner, house.name) called
+  }
+
+  saved = ledger.read(source, year) catch e { fail Failure { message: "{file}: {e}" } }
+  if saved.other_building(house.name) is some(owner) {
+    warn_of_other_building(file, owner, house.name)
+  }
+
+  saved
+}
+
+fn warn_of_other_building(file: cli.File, owner: Str, own: Str) {
+  advice: LogLine = "check that it's the right file"
+  Log.line("laundry-rota: {file} was saved for {owner}, and this is {own}: {advice}")
 }
 
 // The tallies that were carried, if any, and the one that each household starts with.
@@ -89,10 +115,7 @@ fn read_start(carry: cli.File?, house: Building, year: almanac.Year) -> Start {
   file = carry
     else return Start { carried: none, opening: List.filled(house.households.size, Tally {}) }
   source = io.read(file.path()) catch e { fail Failure { message: "{e}" } }
-  carried = ledger.read(source, year - 1).carried() catch e {
-    fail Failure { message: "{file}: {e}" }
-  }
-
+  carried = read_ledger(file, source, year - 1, house).carried()
   opening = ledger.opening(carried, house.households) catch e {
     fail Failure { message: "{file}: {e}" }
   }
@@ -135,6 +158,7 @@ fn warn_of_newcomer(name: Str) {
 // A year may be dealt again, but a slip on the command line mustn't destroy another year's tallies,
 // the earlier years that were carried into this one, an amended chart, or the building file.
 fn save(path: Path, tallies: Ledger, original: Original?) {
+  proved require tallies.building is not none
   claim never uses files except [io.update, io.is_same_file]
   claim io.update.calls.size <= 1
 
@@ -152,6 +176,12 @@ fn save(path: Path, tallies: Ledger, original: Original?) {
     if existing is some(bytes) and not bytes.is_empty() {
       saved = ledger.read(bytes, tallies.year) catch _ {
         fail Failure { message: "won't replace {path}, which isn't the tallies of {tallies.year}" }
+      }
+
+      own = tallies.building else panic("new tallies have the building's name")
+      if saved.other_building(own) is some(owner) {
+        advice: LogLine = "save {own} to another file"
+        fail Failure { message: "won't replace {path}, which was saved for {owner}: {advice}" }
       }
 
       if saved.is_amended() and not tallies.is_amended() {
@@ -273,7 +303,7 @@ fn amend_year(
   }
 
   Original { file, source, until } = original
-  tallies = ledger.read(source, year) catch e { fail Failure { message: "{file}: {e}" } }
+  tallies = read_ledger(file, source, year, house)
   saved = door.chart_of(tallies) catch e { fail Failure { message: "{file}: {e}" } }
   amended = amendment.amend(saved, tallies.carried(), until, sessions, house.households) catch e {
     fail Failure { message: "{file}: {e}" }

@@ -696,3 +696,37 @@ test "a renamed building is warned, and can go on in a new file" with scenarios 
     expect_warnings(run_command("in 2028 --carry c"), "")
   })
 }
+
+test "any run replaces a file under the same name or none, and no other" with scenarios {
+  with_tool(() => {
+    _ = run_command("in 2026 --save last")
+    _ = run_command("in 2027 --save own")
+    saved = read_file("own") else panic("it was saved")
+    owner = each(`"building":"Eken",`, `"building":"Lindén",`, `"building":" LINDEN",`, "")
+    write_file("a", saved.replace(`"building":"Linden",`, owner))
+
+    before = read_file("a")
+    result = run_command(
+      each(
+        "in 2027",
+        "in 2027 --carry last",
+        amend_march,
+        "in 2027 --amend own --keep-until 2027-03-31",
+      ) + " --save a"
+    )
+    if owner == "" or owner.contains("LINDEN") {
+      expect_warnings(result, "")
+      expect read_file("a") is some(after) and after.contains(`"building":"Linden",`)
+    } else {
+      expect result.exit_code == 1 and result.stdout == "" and read_file("a") == before
+      expect result.stderr.ends_with(": save Linden to another file\n")
+    }
+  })
+}
+
+test "of two buildings that save to one new file at once, the second is refused" with scenarios {
+  with_tool(() => {
+    write_file("other", building_file(evenings, named("ABC")).replace("Linden", "Eken"))
+    check_concurrent("in 2027 --save a", "other 2027 --save a")
+  })
+}
