@@ -730,3 +730,37 @@ test "of two buildings that save to one new file at once, the second is refused"
     check_concurrent("in 2027 --save a", "other 2027 --save a")
   })
 }
+
+fn no_session_warning(name: Str) -> Text {
+  "laundry-rota: {name} gets no session on this chart: check its wishes, and others' regular times\n"
+}
+
+const all_but_tuesday = `{"days":["monday","wednesday","thursday","friday","saturday","sunday"]}`
+
+// Tuesday mornings are Farah's regular time, and Haddad can only take a part of Tuesdays.
+fn write_haddad_without(hours: Str) {
+  never_list = `"never":[` + all_but_tuesday + `,{"hours":"` + hours + `"}]`
+  write_sample([(`"Farah"`, `"Farah",` + tuesday_mornings), (`"Haddad"`, `"Haddad",` + never_list)])
+}
+
+test "a household that gets no session is warned of" with scenarios {
+  with_tool(() => {
+    write_haddad_without("12:00-24:00")
+    expect_warnings(run_command("in 2027 --save a"), no_session_warning("Haddad"))
+    expect_warnings(amend_until("06-30"), no_session_warning("Haddad"))
+  })
+}
+
+test "a household that only gets popular sessions is warned of, if it could take others"
+    with scenarios {
+  with_tool(() => {
+    write_haddad_without("12:00-17:00")
+    expect_warnings(
+      run_command("in 2027"),
+      "laundry-rota: Haddad gets no ordinary session on this chart, though its wishes allow one\n",
+    )
+
+    write_haddad_without("00:00-17:00")
+    expect_warnings(run_command("in 2027"), "")
+  })
+}
