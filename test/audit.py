@@ -117,11 +117,32 @@ def move_in(building, known, last_year, counts):
     return from_zero, from_old
 
 
-def audit_warnings(errors, from_zero, from_old):
-    warned = re.findall(r"laundry-rota: (\S+) (has no tally|opens with the old tally).*\n.*starts_like.*\n", errors)
-    expected = [(name, "has no tally") for name in from_zero] + [(name, "opens with the old tally") for name in from_old]
-    assert sorted((name.strip('"'), why) for name, why in warned) == sorted(expected), (expected, errors)
-    assert len(errors.splitlines()) == 2 * len(expected), errors
+def shortfalls(building, report, year):
+    """Returns the listed households with no session, and the others that miss an ordinary one."""
+    cells = [(date, session, CELL.fullmatch(text)["holder"]) for date, session, text in sessions_on(building, report, year) if not text.startswith("(closed")]
+    ordinary = [cell for cell in cells if not cell[1]["popular"]]
+    listed = {household["name"]: household for household in building["households"]}
+    no_session = listed.keys() - {holder for _, _, holder in cells}
+    only_popular = listed.keys() - no_session - {holder for _, _, holder in ordinary}
+    no_ordinary = {name for name in only_popular if any(can_take(listed[name], date, session["hours"]) for date, session, _ in ordinary)}
+    return {"no_session": no_session, "no_ordinary": no_ordinary}
+
+
+# What follows the household's name in each kind of warning.
+WARNINGS = {
+    "from_zero": r"has no tally.*\n.*starts_like",
+    "from_old": r"opens with the old tally.*\n.*starts_like",
+    "no_session": r"gets no session",
+    "no_ordinary": r"gets no ordinary session",
+}
+
+
+def audit_warnings(errors, **names_by_kind):
+    for kind, names in names_by_kind.items():
+        warning = re.compile(rf"laundry-rota: (\S+) {WARNINGS[kind]}.*\n")
+        assert sorted(name.strip('"') for name in warning.findall(errors)) == sorted(names), (kind, names, errors)
+        errors = warning.sub("", errors)
+    assert errors == "", errors
 
 
 def run(building, year, *options):
@@ -226,7 +247,7 @@ def audit_amendment(building, year, until, door, carried):
     result = run(building, year, "--amend", f"{year}.json", "--keep-until", str(until))
     assert result.returncode == 0, result.stderr
     assert result.stdout.splitlines()[1] == f"Amended, and kept until {until}"
-    audit_warnings(result.stderr, from_zero, from_old)
+    audit_warnings(result.stderr, from_zero=from_zero, from_old=from_old, **shortfalls(building, result.stdout, year))
     cells = list(sessions_on(building, result.stdout, year))
     assert [text for _, _, text in cells[:len(kept)]] == kept
     for date, session, text in cells[len(kept):]:
@@ -273,7 +294,7 @@ def audit(building, years, households_by_year=None, amendments=0):
         random.shuffle(building["households"])  # A tally has to follow the name.
         result = run(building, year, *carry)
         assert result.returncode == 0, result.stderr
-        audit_warnings(result.stderr, from_zero, from_old)
+        audit_warnings(result.stderr, from_zero=from_zero, from_old=from_old, **shortfalls(building, result.stdout, year))
         carry = ["--carry", f"{year}.json"]
 
         report, before = result.stdout, copy_of(counts)
