@@ -38,6 +38,7 @@
 15. Once my move is entered in a file, no amendment of it gives away my remaining sessions unless it
     lists me again.
 16. A run never replaces tallies that are known to be another building's.
+17. If the chart gives me no session, and I'm listed, the caretaker is warned.
 
 ## Other rules
 - A year is the calendar year, with ISO week numbers. So 1 January 2027 is in week 53.

@@ -24,6 +24,10 @@ A saved file has the building's name, which is compared like a household's. `--s
 replace a file that was saved under another name. `--carry` and `--amend` only warn of one, so a
 building that's renamed can go on by saving to a new file.
 
+You're warned of each listed household that the whole year's chart gives no session, or no ordinary
+one although its wishes allow one that's open. Lost sessions don't count. Warnings go to standard
+error, and don't stop the run.
+
 The exit code is 1 for a problem with a file, and 2 for a wrong command line.
 
 ## Amending the chart on the door
@@ -175,6 +179,11 @@ Of a year that's dealt afresh:
 - `--save` records the building's name, and never replaces a file that has another. Carrying or
   amending such a file gets a warning.
 - What's saved has each session with its outcome, each opening tally, and what was carried.
+
+Of any chart, dealt afresh or amended:
+
+- Each listed household gets a warning if it has no session, or no ordinary one although its wishes
+  allow one that's open.
 
 Of any amendment that isn't refused:
 

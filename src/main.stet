@@ -11,7 +11,8 @@ import ./building { Building, Household }
 import ./chart
 import ./door { Member, Plan }
 import ./ledger { Carried, Ledger }
-import ./rota { Tally }
+import ./rota { Entry, Tally }
+import ./shortfall
 import ./timetable { Session }
 
 // Deals a year of laundry sessions, and prints the door chart and each household's tally.
@@ -153,6 +154,37 @@ fn warn_of_old_tally(name: Str) {
 fn warn_of_newcomer(name: Str) {
   Log.line("laundry-rota: {name} has no tally, so it comes first until it has caught up")
   Log.line("laundry-rota: to start it level with another household, set its starts_like")
+}
+
+fn warn_of_shortfalls(households: [Household], entries: [Entry]) {
+  claim every who, household in households {
+    if shortfall.has_no_session(who, entries) { warn_of_no_session(household.name) called }
+  }
+
+  claim every who, household in households {
+    if shortfall.misses_ordinary_sessions(household, who, entries) {
+      warn_of_no_ordinary_session(household.name) called
+    }
+  }
+
+  for who, household in households {
+    missing = shortfall.of(household, who, entries) else continue
+    match missing {
+      :no_session => warn_of_no_session(household.name)
+      :no_ordinary_session => warn_of_no_ordinary_session(household.name)
+    }
+  }
+}
+
+fn warn_of_no_session(name: Str) {
+  advice: LogLine = "check its wishes, and others' regular times"
+  Log.line("laundry-rota: {name} gets no session on this chart: {advice}")
+}
+
+fn warn_of_no_ordinary_session(name: Str) {
+  Log.line(
+    "laundry-rota: {name} gets no ordinary session on this chart, though its wishes allow one"
+  )
 }
 
 // A year may be dealt again, but a slip on the command line mustn't destroy another year's tallies,
@@ -401,6 +433,18 @@ fn run(options: Options) {
       and identical(closed, plan.rota.closing)
   }
 
+  // No chart leaves a listed household without laundry unless the caretaker is warned.
+  claim before chart.door_chart(house, _, _, entries) {
+    last read_building returned read
+      and identical(read, house)
+      and every who, household in house.households {
+        (if shortfall.has_no_session(who, entries) { warn_of_no_session(household.name) called })
+          and if shortfall.misses_ordinary_sessions(household, who, entries) {
+            warn_of_no_ordinary_session(household.name) called
+          }
+      }
+  }
+
   house = read_building(options.building)
   days = almanac.days_of(options.year) catch e { fail Failure { message: "{e}" } }
   original = read_original(options)
@@ -410,6 +454,8 @@ fn run(options: Options) {
   if options.save is some(file) {
     save(file.path(), plan.to_ledger(options.year, house.name, house.households), original)
   }
+
+  warn_of_shortfalls(house.households, plan.rota.entries)
 
   var title = "Laundry rota for {house.name}, {options.year}\n"
   if options.keep_until is some(until) { title.add("Amended, and kept until {until}\n") }

@@ -764,3 +764,23 @@ test "a household that only gets popular sessions is warned of, if it could take
     expect_warnings(run_command("in 2027"), "")
   })
 }
+
+test "a kept session counts as laundry, but a lost one doesn't" with scenarios {
+  with_tool(() => {
+    households = `{"name":"A","never":[{"dates":"2027-01-02..2027-12-31"}]},` + named("B")
+    write_file("in", building_file(evenings, households))
+    expect_warnings(run_command("in 2027 --save a"), "")
+    expect_warnings(amend_until("06-30"), "")
+
+    write_file("in", building_file(evenings, households, `{"dates":"2027-01-01","reason":"Leak"}`))
+    expect_warnings(amend_until("06-30"), no_session_warning("A"))
+  })
+}
+
+test "nobody misses ordinary sessions that are all closed" with scenarios {
+  with_tool(() => {
+    closure = `{"hours":"07:00-10:00","reason":"Cleaning"}`
+    write_file("in", building_file(`{"hours":"07:00-10:00"},` + evenings, named("AB"), closure))
+    expect_warnings(run_command("in 2027"), "")
+  })
+}
