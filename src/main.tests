@@ -784,3 +784,46 @@ test "nobody misses ordinary sessions that are all closed" with scenarios {
     expect_warnings(run_command("in 2027"), "")
   })
 }
+
+fn stale_warning(name: Str, remedy: Str = "") -> Text {
+  "laundry-rota: {name} has a stale tally, so it comes first until it has caught up\n"
+    + "laundry-rota: to start it level, {remedy}set its starts_like to a household that has stayed\n"
+}
+
+const without_farah: (Str, Str) = (`{"name": "Farah"},`, "")
+const olsson_for_farah: (Str, Str) = (`"Farah"`, `"Olsson", "starts_like": "Farah"`)
+
+test "whoever takes a flat that stood empty is warned of, and the advice works" with scenarios {
+  with_sample(() => {
+    write_sample([without_farah])
+    expect_warnings(amend_until("02-28"), "")
+    if each(true, false) {
+      write_sample([olsson_for_farah])
+      expect_warnings(amend_until("08-31"), stale_warning("Olsson"))
+    } else {
+      write_sample([(`"Farah"`, each(`"Farah"`, `"Farah", "starts_like": "Haddad"`))])
+      expect_warnings(amend_until("08-31"), stale_warning("Farah", "give it a new name, and "))
+    }
+
+    write_sample([(`"Farah"`, `"Olsson", "starts_like": "Haddad"`)])
+    expect_warnings(amend_until("08-31"), "")
+  })
+}
+
+test "a tally is also stale if the flat has stood empty since New Year" with scenarios {
+  with_sample(() => {
+    write_sample([without_farah])
+    expect_warnings(run_command("in 2028 --carry a --save b"), "")
+
+    amend_august = "in 2028 --amend b --keep-until 2028-08-31 --save b"
+    name = each("Olsson", "Farah")
+    if name == "Olsson" { write_sample([olsson_for_farah]) } else { write_sample([]) }
+    expect_warnings(run_command(amend_august), stale_warning(name))
+
+    // Farah isn't on this year's chart, so it needs no new name.
+    write_sample([(`"Farah"`, "\"{name}\", \"starts_like\": \"Haddad\"")])
+    level = run_command(amend_august)
+    expect_warnings(level, "")
+    expect level.stdout.contains("\n{name.pad_end(16)}43 ")
+  })
+}
