@@ -132,6 +132,8 @@ def shortfalls(building, report, year):
 WARNINGS = {
     "from_zero": r"has no tally.*\n.*starts_like",
     "from_old": r"opens with the old tally.*\n.*starts_like",
+    "from_stale": r"has a stale tally.*\n.*level, set its starts_like",
+    "keeps_stale": r"has a stale tally.*\n.*new name.*starts_like",
     "no_session": r"gets no session",
     "no_ordinary": r"gets no ordinary session",
 }
@@ -215,15 +217,18 @@ def audit_amendment(building, year, until, door, carried):
     until = audit_moves(building, year, until, door)
     listed = {household["name"]: household for household in building["households"]}
     counts, kept, named, is_refused = copy_of(door.opening), [], set(), False
+    up_to_date = set(door.listed)  # Anybody else's tally is stale.
     for date, session, text in sessions_on(building, door.report, year):
         if date <= until:
             cell, holder = keep_session(building, date, session, text, counts)
             kept.append(cell)
             named.update(CELL.fullmatch(text).group("holder", "loser"))
+            if (until - date).days < 28:
+                up_to_date.update(CELL.fullmatch(text).group("holder", "loser"))
             is_refused |= holder in listed and not can_take(listed[holder], date, session["hours"])
 
     on_chart = [name for name in door.names if name in named or name not in door.added]
-    opening, from_zero, from_old = copy_of(carried.counts), set(), set()
+    opening, from_zero, from_old, from_stale = copy_of(carried.counts), set(), set(), set()
     for is_popular in [True, False]:
         opening.update({(name, is_popular): door.opening[name, is_popular].copy() for name in on_chart})
     closing = copy_of(opening)
@@ -236,6 +241,8 @@ def audit_amendment(building, year, until, door, carried):
             is_refused |= "starts_like" in listed[name] and like not in carried.known
             if like not in carried.last_year:
                 (from_old if like in carried.known else from_zero).add(name)
+        if like not in up_to_date and name not in from_zero | from_old:
+            from_stale.add(name)
         for is_popular in [True, False]:
             opening[name, is_popular] = source[like, is_popular].copy()
             closing[name, is_popular] = source[like, is_popular].copy()
@@ -247,7 +254,8 @@ def audit_amendment(building, year, until, door, carried):
     result = run(building, year, "--amend", f"{year}.json", "--keep-until", str(until))
     assert result.returncode == 0, result.stderr
     assert result.stdout.splitlines()[1] == f"Amended, and kept until {until}"
-    audit_warnings(result.stderr, from_zero=from_zero, from_old=from_old, **shortfalls(building, result.stdout, year))
+    stale = {"from_stale": from_stale, "keeps_stale": (listed.keys() & on_chart) - up_to_date}
+    audit_warnings(result.stderr, from_zero=from_zero, from_old=from_old, **stale, **shortfalls(building, result.stdout, year))
     cells = list(sessions_on(building, result.stdout, year))
     assert [text for _, _, text in cells[:len(kept)]] == kept
     for date, session, text in cells[len(kept):]:
