@@ -1,14 +1,6 @@
 # Notes
 
 ## Open questions about the spec
-- Should a regular time outrank rule 3? The ticket has a household go first for each session that
-  its `regular` matches, but doesn't name rule 3, which that would break at a popular time. For now
-  rule 3 holds: there it only goes first among those that have had the fewest. So a regular evening
-  isn't every week's.
-- Should `starts_like` also replace the tally of a household that leaves and is listed again in the
-  same year? The owner's answer on short absences is to keep today's behavior, "however short the
-  absence was". But today that household is still on the chart, and keeps its own tally. For now it
-  still does.
 - Should rule 15 also protect a file that an amendment replaces without amending it? After
   `--amend a --save b`, amending `a` again and saving to `b` replaces the moves that only `b` has.
   The ticket says that this case (2 in REVIEWS.md) needs no change, so for now a move is only
@@ -91,6 +83,8 @@
   on from its own tally.
 - A household that isn't on the saved chart is new, even if it was there the year before. So a
   `starts_like` that names one on the chart comes before its own carried tally.
+- A household that an amendment adds with a tally that's both old and stale only gets the warning
+  for an old one.
 - Sessions are compared with the saved chart's day by day, however the building file groups them.
 - A saved file is too damaged to amend if its chart doesn't add up to its tallies, as after an edit
   by hand. It can still be carried.

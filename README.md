@@ -66,6 +66,15 @@ place of Olsson, and amend with `--keep-until 2027-06-30`. Then replace Chen wit
 and run the same command. If others that were taken out still have sessions after that date, list
 them again too, and then take each out with its own date, earliest first.
 
+**A flat that stood empty.** A tally is *stale* if its household wasn't listed when FILE was saved,
+and no session in the 28 days through DATE names it, as had or lost. Whoever goes on from it comes
+first until it has caught up. So you're warned of each household that an amendment adds or lists
+again with a stale tally, its own or another's. To start it level, set its `starts_like` to a
+household that has stayed, and run the same command again. One that's already on this year's chart
+keeps its own tally, so it also needs a new name.
+
+In any amendment:
+
 - Households on the saved chart keep their "Before", whatever their `starts_like` says.
 - A new household that doesn't start like one on the chart opens as in a run with `--carry`, from
   what this year carried, if anything.
@@ -201,6 +210,8 @@ Of any amendment that isn't refused:
   amendment added and no kept session names. Nobody else is on it but the listed households.
 - A new household that doesn't start like one on the chart opens as in a run with `--carry`, and
   gets the warning if that's with an old tally.
+- A household that's added or listed again gets a warning if the one whose tally it should go on
+  from, itself or another, has a stale one.
 - Each closing count is the opening one plus what the amended chart gives. That tally is saved, and
   is old exactly if its household isn't listed. One that stays opens the next year with it.
 - The command amends the file that it was given, through the date that it was given, and hands that

@@ -8,6 +8,9 @@ import ./rota { Entry, Outcome, Tally }
 import ./times { Hours }
 import ./timetable { Session }
 
+// A tally is stale if its household wasn't listed, and no session in this many days names it.
+const days_to_go_stale = 28
+
 pub type Mistake =
   | other_sessions
   | early_move(name: Text, last_session: time.Date)
@@ -27,8 +30,12 @@ Mistake is Shown {
   }
 }
 
-// `from_carried` has the new households that open as they would in a run with --carry.
-pub data Amended { plan: Plan, from_carried: List<Household> }
+// A listed household with a stale tally. One that's on the chart keeps it despite `starts_like`.
+pub data Stale { name: Text, is_on_chart: Bool }
+
+// `from_carried` has the new households that open as they would in a run with --carry. `stale`
+// leaves out those of them that open with an old tally, since they have a warning already.
+pub data Amended { plan: Plan, from_carried: List<Household>, stale: List<Stale> }
 
 // `closed` has the tallies that were saved with the chart. Its old ones are those of the households
 // that weren't listed then.
@@ -72,6 +79,15 @@ pub fn amend(
     }
   }
 
+  claim if succeeds {
+    every household in households {
+      if gets_stale_tally(household, saved, closed, until) {
+        gets_old_tally(household, saved, until)
+          or any stale in result.stale { stale.name == household.name }
+      }
+    }
+  }
+
   check_sessions(saved, sessions)
   check_moves(saved, closed, until, households)
   kept_count = count_through(until, sessions)
@@ -86,6 +102,7 @@ pub fn amend(
   Amended {
     plan: Plan { carried: saved.carried, members, rota: dealt, is_amended: true },
     from_carried: households.filter(household => roster.opens_from_carried(household)),
+    stale: households.filter_map(household => roster.stale_tally(household, closed)),
   }
 }
 
@@ -187,6 +204,39 @@ fn Roster.opens_from_carried(self, household: Household) -> Bool {
     and not (household.starts_like is some(other) and @find(other) is not none)
 }
 
+fn Roster.stale_tally(self, household: Household, closed: Carried) -> Stale? {
+  claim (result is not none)
+    == (gets_stale_tally(household, @saved, closed, @until)
+      and not gets_old_tally(household, @saved, @until))
+  claim if result is some(stale) { stale.name == household.name }
+
+  owner = try @tally_owner(household)
+  if not ledger.has_old_tally(closed, owner) or @is_named_lately(owner) { return none }
+  Stale { name: household.name, is_on_chart: @find(household.name) is not none }
+}
+
+// Returns whose tally the household goes on from, or none if it opens from zero or an old one.
+fn Roster.tally_owner(self, household: Household) -> Text? {
+  if @find(household.name) is not none { return household.name }
+  if household.starts_like is some(other) and @find(other) is not none { return other }
+
+  carried = try @saved.carried
+  owner = ledger.tally_name(carried, household)
+  has_tally = ledger.find_tally(carried.tallies, owner) is not none
+  if has_tally and not ledger.has_old_tally(carried, owner) { owner } else { none }
+}
+
+fn Roster.is_named_lately(self, name: Str) -> Bool {
+  claim result == has_recent_session(name, @saved, @until)
+
+  who = @find(name) else return false
+  @saved.turns.any(
+    turn => turn.outcome.named() == who
+      and turn.date <= @until
+      and @until.day_number() - turn.date.day_number() < days_to_go_stale
+  )
+}
+
 fn Roster.leavers(self, households: [Household]) -> List<Member> {
   claim door.have_different_names(result)
   claim every member in result {
@@ -282,6 +332,41 @@ spec fn are_keys_of(keys: [Text?], saved: Door, until: time.Date) -> Bool {
 pub spec fn is_from_carried(household: Household, saved: Door, until: time.Date) -> Bool {
   not has_name_on_chart(household.name, saved, until)
     and not (household.starts_like is some(other) and has_name_on_chart(other, saved, until))
+}
+
+pub spec fn gets_old_tally(household: Household, saved: Door, until: time.Date) -> Bool {
+  is_from_carried(household, saved, until)
+    and ledger.opens_with_old_tally(household, saved.carried else Carried {})
+}
+
+spec fn has_recent_session(name: Str, saved: Door, until: time.Date) -> Bool {
+  any who, member in saved.members {
+    ledger.is_same_name(member.name, name) and any turn in saved.turns {
+      turn.outcome.named() == who
+        and turn.date <= until
+        and turn.date.day_number() >= until.day_number() - 27
+    }
+  }
+}
+
+spec fn is_stale(name: Str, saved: Door, closed: Carried, until: time.Date) -> Bool {
+  ledger.is_old(name, closed) and not has_recent_session(name, saved, until)
+}
+
+pub spec fn gets_stale_tally(
+  household: Household,
+  saved: Door,
+  closed: Carried,
+  until: time.Date,
+) -> Bool {
+  opaque
+  (own, other) = (household.name, household.starts_like else household.name)
+  if has_name_on_chart(own, saved, until) { return is_stale(own, saved, closed, until) }
+  if has_name_on_chart(other, saved, until) { return is_stale(other, saved, closed, until) }
+
+  carried = saved.carried else return false
+  owner = if ledger.stays(household, carried) { own } else { other }
+  ledger.has_tally(owner, carried.tallies) and is_stale(owner, saved, closed, until)
 }
 
 spec fn is_member_for(member: Member, household: Household, saved: Door, until: time.Date) -> Bool {

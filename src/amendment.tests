@@ -12,7 +12,12 @@ fn sessions_in(house: Building) -> List<Session> {
 }
 
 // The building is kept, since a plan is saved along with it.
-data Dealt { house: Building, plan: Plan, from_carried: List<Household> = [] }
+data Dealt {
+  house: Building,
+  plan: Plan,
+  from_carried: List<Household> = [],
+  stale: List<Stale> = [],
+}
 
 fn fresh(house: Building, carried: Carried? = none) -> Dealt {
   opening = ledger.opening(carried else Carried {}, house.households)
@@ -32,9 +37,9 @@ fn Dealt.saved(self) -> ledger.Ledger { @plan.to_ledger(2027, @house.name, @hous
 fn Dealt.amended(self, until_day: Int, house: Building) -> Dealt {
   until = day_at("2027-01-{until_day.zero_pad(2)}").date
   saved = ledger.read(@saved().to_text(), 2027)
-  Amended { plan, from_carried } =
+  Amended { plan, from_carried, stale } =
     amend(door.chart_of(saved), saved.carried(), until, sessions_in(house), house.households)
-  Dealt { house, plan, from_carried }
+  Dealt { house, plan, from_carried, stale }
 }
 
 fn Dealt.chart(self) -> Text {

@@ -134,7 +134,7 @@ pub spec fn opens_with(tally: Tally, household: Household, carried: Carried) -> 
   if is_old(own, carried) { is_tally_of(tally, own, tallies) } else { is_zero(tally) }
 }
 
-spec fn stays(household: Household, carried: Carried) -> Bool {
+pub spec fn stays(household: Household, carried: Carried) -> Bool {
   has_tally(household.name, carried.tallies) and not is_old(household.name, carried)
 }
 
@@ -187,7 +187,7 @@ pub fn opening_tally(carried: Carried, household: Household) -> Tally {
 }
 
 // Returns the name whose tally the household opens with. There may be no such tally.
-fn tally_name(carried: Carried, household: Household) -> Text {
+pub fn tally_name(carried: Carried, household: Household) -> Text {
   own = household.name
   other = household.starts_like else return own
   if find_tally(carried.tallies, own) is none or has_old_tally(carried, own) { other } else { own }
@@ -202,7 +202,7 @@ pub fn has_old_tally(carried: Carried, name: Str) -> Bool {
 }
 
 // If a file has several spellings of a name, the exact one comes first, and then the last one.
-fn find_tally(carried: Map<Text, Tally>, name: Str) -> Tally? {
+pub fn find_tally(carried: Map<Text, Tally>, name: Str) -> Tally? {
   claim (result is not none) == has_tally(name, carried)
   claim if result is some(tally) { is_tally_of(tally, name, carried) }
 

@@ -151,6 +151,19 @@ fn warn_of_old_tally(name: Str) {
   Log.line("laundry-rota: to start it level, set its starts_like to a household that was")
 }
 
+fn warn_of_stale_tallies(households: [amendment.Stale]) {
+  claim every household in households { warn_of_stale_tally(household.name, _) called }
+
+  for household in households { warn_of_stale_tally(household.name, household.is_on_chart) }
+}
+
+fn warn_of_stale_tally(name: Str, needs_new_name: Bool) {
+  renaming: LogLine = if needs_new_name { "give it a new name, and " } else { "" }
+  advice: LogLine = "{renaming}set its starts_like to a household that has stayed"
+  Log.line("laundry-rota: {name} has a stale tally, so it comes first until it has caught up")
+  Log.line("laundry-rota: to start it level, {advice}")
+}
+
 fn warn_of_newcomer(name: Str) {
   Log.line("laundry-rota: {name} has no tally, so it comes first until it has caught up")
   Log.line("laundry-rota: to start it level with another household, set its starts_like")
@@ -326,9 +339,18 @@ fn amend_year(
   claim if succeeds {
     any amendment.amend(saved, _, until, _, _) returned _ {
       every household in house.households {
-        if amendment.is_from_carried(household, saved, until)
-            and ledger.opens_with_old_tally(household, saved.carried else Carried {}) {
+        if amendment.gets_old_tally(household, saved, until) {
           warn_of_old_tally(household.name) called
+        }
+      }
+    }
+  }
+
+  claim if succeeds {
+    any amendment.amend(saved, closed, until, _, _) returned _ {
+      every household in house.households {
+        if amendment.gets_stale_tally(household, saved, closed, until) {
+          warn_of_stale_tally(household.name, _) called or warn_of_old_tally(household.name) called
         }
       }
     }
@@ -342,6 +364,19 @@ fn amend_year(
   }
 
   warn_of_openings(saved.carried else Carried {}, amended.from_carried)
+  warn_of_stale_tallies(amended.stale)
+  prove every household in house.households {
+    if amendment.gets_old_tally(household, saved, until) {
+      warn_of_old_tally(household.name) called
+    }
+  }
+
+  prove every household in house.households {
+    if amendment.gets_stale_tally(household, saved, tallies.carried(), until) {
+      warn_of_stale_tally(household.name, _) called or warn_of_old_tally(household.name) called
+    }
+  }
+
   amended.plan
 }
 

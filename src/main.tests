@@ -824,6 +824,24 @@ test "a tally is also stale if the flat has stood empty since New Year" with sce
     write_sample([(`"Farah"`, "\"{name}\", \"starts_like\": \"Haddad\"")])
     level = run_command(amend_august)
     expect_warnings(level, "")
-    expect level.stdout.contains("\n{name.pad_end(16)}43 ")
+    expect level.stdout.contains("\n{name.pad_end(16)}44 ")
+  })
+}
+
+test "a tally goes stale 28 days after its last session, had or lost" with scenarios {
+  with_tool(() => {
+    closures = each("", `{"dates":"2027-01-01","reason":"Leak"}`)
+    _ = run_command("in 2027 --save a")
+    write_file("in", building_file(evenings, named("BC"), closures))
+    expect_warnings(amend_until("01-01"), "")
+
+    households = named("ABC") + `,{"name":"D","starts_like":"A"}`
+    write_file("in", building_file(evenings, households, closures))
+    expect_warnings(run_command("in 2027 --amend a --keep-until 2027-01-28"), "")
+    expect_warnings(
+      amend_until("01-29"),
+      stale_warning("A", "give it a new name, and ") + stale_warning("D"),
+    )
+    expect_warnings(amend_until("06-30"), "")
   })
 }
