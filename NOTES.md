@@ -62,7 +62,8 @@
 - There is no limit on how many sessions a household gets in a day or a week.
 - Sessions can't overlap or pass midnight, though one may end at 24:00. Times are clock times.
 - A tally is saved under this year's spelling of the name. If the carried file has several
-  spellings, the exact one counts, or else the last, and the others are dropped.
+  spellings, those that were listed come first. Among equals the exact one counts, or else the last,
+  and the others are dropped.
 - The tally of a household that has left is kept. If it comes back in a later year, `starts_like`
   replaces that tally, with what it was owed, however short the absence was.
 - Names that differ in a space in the middle, or in an invisible character, are different names,

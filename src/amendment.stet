@@ -1,7 +1,7 @@
 // Amends a saved chart: keeps it through a date, and deals the rest for today's households.
 import time
 import unicode
-import ./building { Household }
+import ./building { Household, Label }
 import ./door { Door, Member, Plan }
 import ./ledger { Carried }
 import ./rota { Entry, Outcome, Tally }
@@ -217,12 +217,19 @@ fn Roster.stale_tally(self, household: Household, closed: Carried) -> Stale? {
 
 // Returns whose tally the household goes on from, or none if it opens from zero or an old one.
 fn Roster.tally_owner(self, household: Household) -> Text? {
+  claim if goes_on_from(household, @saved, @until) is some(owner)
+      and not gets_old_tally(household, @saved, @until) {
+    result == owner
+  } else {
+    result is none
+  }
+
   if @find(household.name) is not none { return household.name }
   if household.starts_like is some(other) and @find(other) is not none { return other }
 
   carried = try @saved.carried
   owner = ledger.tally_name(carried, household)
-  has_tally = ledger.find_tally(carried.tallies, owner) is not none
+  has_tally = ledger.find_tally(carried, owner) is not none
   if has_tally and not ledger.has_old_tally(carried, owner) { owner } else { none }
 }
 
@@ -360,13 +367,17 @@ pub spec fn gets_stale_tally(
   until: time.Date,
 ) -> Bool {
   opaque
-  (own, other) = (household.name, household.starts_like else household.name)
-  if has_name_on_chart(own, saved, until) { return is_stale(own, saved, closed, until) }
-  if has_name_on_chart(other, saved, until) { return is_stale(other, saved, closed, until) }
+  goes_on_from(household, saved, until) is some(owner) and is_stale(owner, saved, closed, until)
+}
 
-  carried = saved.carried else return false
+spec fn goes_on_from(household: Household, saved: Door, until: time.Date) -> Label? {
+  (own, other) = (household.name, household.starts_like else household.name)
+  if has_name_on_chart(own, saved, until) { return own }
+  if has_name_on_chart(other, saved, until) { return other }
+
+  carried = try saved.carried
   owner = if ledger.stays(household, carried) { own } else { other }
-  ledger.has_tally(owner, carried.tallies) and is_stale(owner, saved, closed, until)
+  if ledger.has_tally(owner, carried.tallies) { owner } else { none }
 }
 
 spec fn is_member_for(member: Member, household: Household, saved: Door, until: time.Date) -> Bool {

@@ -128,10 +128,10 @@ pub fn opening(carried: Carried, households: [Household]) -> List<Tally> {
 // A household that stays keeps its tally. Any other takes that of the one that it starts like, or
 // else its own old one, or else zero.
 pub spec fn opens_with(tally: Tally, household: Household, carried: Carried) -> Bool {
-  (own, tallies) = (household.name, carried.tallies)
-  if stays(household, carried) { return is_tally_of(tally, own, tallies) }
-  if household.starts_like is some(other) { return is_tally_of(tally, other, tallies) }
-  if is_old(own, carried) { is_tally_of(tally, own, tallies) } else { is_zero(tally) }
+  own = household.name
+  if stays(household, carried) { return is_tally_of(tally, own, carried) }
+  if household.starts_like is some(other) { return is_tally_of(tally, other, carried) }
+  if is_old(own, carried) { is_tally_of(tally, own, carried) } else { is_zero(tally) }
 }
 
 pub spec fn stays(household: Household, carried: Carried) -> Bool {
@@ -140,8 +140,19 @@ pub spec fn stays(household: Household, carried: Carried) -> Bool {
 
 // A tally is old if its household wasn't in the building when the ledger's year was dealt.
 pub spec fn is_old(name: Str, carried: Carried) -> Bool {
-  has_tally(name, carried.tallies)
-    and any absentee in carried.absent { is_same_name(absentee, name) }
+  has_tally(name, carried.tallies) and every spelling, _ in carried.tallies {
+    if is_same_name(spelling, name) { was_absent(spelling, carried) }
+  }
+}
+
+spec fn was_absent(spelling: Str, carried: Carried) -> Bool {
+  any absentee in carried.absent {
+    if carried.tallies.has(absentee) {
+      absentee == spelling
+    } else {
+      is_same_name(absentee, spelling)
+    }
+  }
 }
 
 pub spec fn opens_with_old_tally(household: Household, carried: Carried) -> Bool {
@@ -149,7 +160,7 @@ pub spec fn opens_with_old_tally(household: Household, carried: Carried) -> Bool
 }
 
 pub spec fn is_up_to_date(tally: Tally, carried: Carried) -> Bool {
-  any name, own in carried.tallies { identical(own, tally) and not is_old(name, carried) }
+  any name, own in carried.tallies { identical(own, tally) and not was_absent(name, carried) }
 }
 
 // Names that one building couldn't have side by side are the same name.
@@ -159,9 +170,19 @@ pub spec fn has_tally(name: Str, carried: Map<Text, Tally>) -> Bool {
   any spelling, _ in carried { is_same_name(spelling, name) }
 }
 
-pub spec fn is_tally_of(tally: Tally, name: Str, carried: Map<Text, Tally>) -> Bool {
-  if carried.has(name) { return identical(carried.get(name), tally) }
-  any spelling, own in carried { is_same_name(spelling, name) and identical(own, tally) }
+pub spec fn is_tally_of(tally: Tally, name: Str, carried: Carried) -> Bool {
+  if carried.tallies.has(name) and stands_for(name, name, carried) {
+    return identical(carried.tallies.get(name), tally)
+  }
+
+  any spelling, own in carried.tallies {
+    stands_for(spelling, name, carried) and identical(own, tally)
+  }
+}
+
+// A spelling that was absent never takes the place of one that was listed.
+spec fn stands_for(spelling: Str, name: Str, carried: Carried) -> Bool {
+  is_same_name(spelling, name) and (is_old(name, carried) or not was_absent(spelling, carried))
 }
 
 // This is spelled out, since `Tally {}` would follow a slip in the defaults.
@@ -178,7 +199,7 @@ pub fn opening_tally(carried: Carried, household: Household) -> Tally {
   claim if succeeds { opens_with(result, household, carried) }
 
   name = tally_name(carried, household)
-  if find_tally(carried.tallies, name) is some(tally) { return tally }
+  if find_tally(carried, name) is some(tally) { return tally }
   if household.starts_like is some(other) {
     fail Mistake.nobody_to_start_like(household.name, other)
   }
@@ -190,30 +211,57 @@ pub fn opening_tally(carried: Carried, household: Household) -> Tally {
 pub fn tally_name(carried: Carried, household: Household) -> Text {
   own = household.name
   other = household.starts_like else return own
-  if find_tally(carried.tallies, own) is none or has_old_tally(carried, own) { other } else { own }
+  if find_tally(carried, own) is none or has_old_tally(carried, own) { other } else { own }
 }
 
 pub fn has_old_tally(carried: Carried, name: Str) -> Bool {
   claim result == is_old(name, carried)
 
-  key = unicode.name_key(name)
-  carried.absent.any(absentee => unicode.name_key(absentee) == key)
-    and find_tally(carried.tallies, name) is not none
+  find_spelling(carried, name) is some(spelling) and is_absent(carried, spelling)
 }
 
-// If a file has several spellings of a name, the exact one comes first, and then the last one.
-pub fn find_tally(carried: Map<Text, Tally>, name: Str) -> Tally? {
-  claim (result is not none) == has_tally(name, carried)
+pub fn find_tally(carried: Carried, name: Str) -> Tally? {
+  claim (result is not none) == has_tally(name, carried.tallies)
   claim if result is some(tally) { is_tally_of(tally, name, carried) }
 
-  if carried.get(name) is some(exact) { return exact }
-  key = unicode.name_key(name)
-  spelling = try carried.keys().last_where(spelling => unicode.name_key(spelling) == key)
-  carried.get(spelling)
+  carried.tallies.get(try find_spelling(carried, name))
 }
 
-pub fn starts_from_zero(carried: Map<Text, Tally>, household: Household) -> Bool {
-  claim result == (not has_tally(household.name, carried) and household.starts_like is none)
+// An earlier version may have saved several spellings of a name. Those that were listed come first,
+// and then the exact one, and then the last one.
+fn find_spelling(carried: Carried, name: Str) -> Text? {
+  claim (result is not none) == has_tally(name, carried.tallies)
+  claim if result is some(spelling) {
+    carried.tallies.has(spelling) and stands_for(spelling, name, carried)
+  }
+
+  claim if carried.tallies.has(name) and stands_for(name, name, carried) { result == name }
+
+  is_exact = carried.tallies.has(name)
+  if is_exact and not is_absent(carried, name) { return name }
+
+  key = unicode.name_key(name)
+  spellings = carried.tallies.keys().filter(spelling => unicode.name_key(spelling) == key)
+  if spellings.last_where(spelling => not is_absent(carried, spelling)) is some(listed) {
+    return listed
+  }
+
+  if is_exact { name } else { spellings.last() }
+}
+
+// A name in `absent` means the tally with that exact spelling, if there is one.
+fn is_absent(carried: Carried, spelling: Str) -> Bool {
+  claim result == was_absent(spelling, carried)
+
+  carried.absent.any(
+    absentee => absentee == spelling
+      or (not carried.tallies.has(absentee)
+        and unicode.name_key(absentee) == unicode.name_key(spelling))
+  )
+}
+
+pub fn starts_from_zero(carried: Carried, household: Household) -> Bool {
+  claim result == (not has_tally(household.name, carried.tallies) and household.starts_like is none)
 
   find_tally(carried, household.name) is none and household.starts_like is none
 }

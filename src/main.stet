@@ -139,7 +139,7 @@ fn warn_of_openings(carried: Carried, households: [Household]) {
   }
 
   for household in households {
-    if ledger.starts_from_zero(carried.tallies, household) { warn_of_newcomer(household.name) }
+    if ledger.starts_from_zero(carried, household) { warn_of_newcomer(household.name) }
     if ledger.starts_from_old_tally(carried, household) { warn_of_old_tally(household.name) }
   }
 }
