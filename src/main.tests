@@ -845,3 +845,16 @@ test "a tally goes stale 28 days after its last session, had or lost" with scena
     expect_warnings(amend_until("06-30"), "")
   })
 }
+
+test "a Turkish name keeps its tally when its case changes" with scenarios {
+  with_tool(() => {
+    (saved, retyped) = each(("YILMAZ", "Yılmaz"), ("ÇELİK", "Çelik"))
+    write_sample([("Farah", saved)])
+    _ = run_command("in 2027 --save a")
+
+    write_sample([("Farah", retyped)])
+    next = run_command("in 2028 --carry a")
+    expect_warnings(next, "")
+    for had in [24, 61] { expect next.stdout.contains("\n{retyped.pad_end(16)}{had} ") }
+  })
+}
