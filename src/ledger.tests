@@ -156,3 +156,35 @@ test "saving and carrying at New Year deals the same as going straight on" (
   straight = deal_days(house, december + january, zeros)
   expect first.entries + second.entries == straight.entries and second.closing == straight.closing
 }
+
+// Each letter has every way to type it here, and no two letters are the same.
+type Letter = i | i_acute | z | z_dot | c_cedilla | a_ring
+type Typing { letter: Letter, first: u8, second: u8 }
+type Typings = List<Typing> where 1 <= it.size <= 6
+
+fn typed(letter: Letter, choice: u8) -> Text {
+  ways: List<Text> = match letter {
+    :i => ["i", "I", "ı", "İ", "I\u{307}", "i\u{307}"]
+    :i_acute => ["í", "Í", "i\u{301}", "ı\u{301}", "İ\u{301}"]
+    :z => ["z", "Z"]
+    :z_dot => ["ż", "Ż", "z\u{307}"]
+    :c_cedilla => ["ç", "Ç", "C\u{327}"]
+    :a_ring => ["å", "Å", "A\u{30a}"]
+  }
+
+  ways[choice % ways.size]
+}
+
+test "a tally follows every spelling of its name, and no other name" (
+  typings: Typings,
+  last_letter: Letter,
+) {
+  saved = typings.map(typing => typed(typing.letter, typing.first)).join("")
+  carried = carried_of(Map.of_pairs([(saved, with_evenings(7))]))
+  var retyped = typings.map(typing => typed(typing.letter, typing.second))
+  expect find_tally(carried, retyped.join("")) == with_evenings(7)
+
+  last = typings.size - 1
+  retyped[last] = typed(last_letter, typings[last].second)
+  expect (find_tally(carried, retyped.join("")) is none) == (last_letter != typings[last].letter)
+}
