@@ -108,7 +108,7 @@ In any amendment:
   `hours`. It rules out each session that matches all of its parts, even for a minute.
 - An item of `regular` is written like one of `never`, and matches the same sessions. See below.
 - Two names are the same if they differ only in case, in spaces at either end, or in whether a
-  letter such as Å was typed as one character or two.
+  letter such as Å was typed as one character or two. I, İ, ı and i count as one letter.
 - Tallies are carried by name. Give a new or renamed household `"starts_like": "Berg"` to start it
   from Berg's tally. Otherwise it starts from zero, and comes first until it has caught up.
 - A carried tally is *old* if its household wasn't in the building file when the year before was
@@ -144,6 +144,11 @@ A file from before `--amend` has no chart, so it can be carried but not amended.
 year again first, from the building file that the chart on the door came from.
 
 A file without the building's name counts as any building's, until it's saved again.
+
+A file may have tallies for both `YILMAZ` and `Yılmaz`, which used to be two names. It can still be
+carried. The household goes on from the tally of the one that was listed, however it's spelled now,
+or from that of its exact spelling if both were. **If both are on the chart, it can't be amended.**
+If they really are two households, rename each, and give its old spelling as `starts_like`.
 
 ## What's proved
 
@@ -228,7 +233,7 @@ Of any amendment that isn't refused:
 - That Python passes that check, for every kind of year, and that week 1 follows week 53.
 - That a run with valid files succeeds.
 - Parsing the command line and the building file: its keys and defaults, and hours and dates.
-- Which spellings count as the same name.
+- Which spellings count as the same name, for households and for buildings.
 - Beyond the rules above, which household loses a closed session, who gets an ordinary one, and how
   other ties are broken. src/rota.tests compares these with a plain model.
 - That a building file without `regular` gives the same chart and tallies as earlier versions did.

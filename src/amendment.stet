@@ -1,7 +1,6 @@
 // Amends a saved chart: keeps it through a date, and deals the rest for today's households.
 import time
-import unicode
-import ./building { Household, Label }
+import ./building { Household, Label, name_key }
 import ./door { Door, Member, Plan }
 import ./ledger { Carried }
 import ./rota { Entry, Outcome, Tally }
@@ -127,10 +126,9 @@ fn check_moves(saved: Door, closed: Carried, until: time.Date, households: [Hous
     }
   }
 
-  listed = households.map(household => unicode.name_key(household.name))
+  listed = households.map(household => name_key(household.name))
   is_out = saved.members.map(
-    member => not listed.has(unicode.name_key(member.name))
-      and ledger.has_old_tally(closed, member.name)
+    member => not listed.has(name_key(member.name)) and ledger.has_old_tally(closed, member.name)
   )
   theirs = saved.turns.filter(turn => turn.outcome.named() is some(who) and is_out[who])
   latest = theirs.max_by(turn => (turn.date, turn.start)) else return
@@ -155,7 +153,7 @@ fn keys_on_chart(saved: Door, until: time.Date) -> List<Text?> {
   for who, member in saved.members {
     is_known = not member.is_added
       or saved.turns.any(turn => turn.date <= until and turn.outcome.named() == who)
-    keys.push(if is_known { unicode.name_key(member.name) } else { none })
+    keys.push(if is_known { name_key(member.name) } else { none })
   }
 
   keys
@@ -166,7 +164,7 @@ type Roster { saved: read Door, until: time.Date, keys: List<Text?>, standing: L
   claim door.have_different_names(@saved.members)
   claim are_keys_of(@keys, @saved, @until)
 
-fn Roster.find(self, name: Str) -> Size? { @keys.find(unicode.name_key(name)) }
+fn Roster.find(self, name: Str) -> Size? { @keys.find(name_key(name)) }
 
 fn Roster.members_for(self, households: [Household]) -> List<Member> {
   proved require building.have_different_keys(households)
@@ -258,7 +256,7 @@ fn Roster.leavers(self, households: [Household]) -> List<Member> {
     }
   }
 
-  listed = households.map(household => unicode.name_key(household.name))
+  listed = households.map(household => name_key(household.name))
   var leavers = List<Member>()
   for at, member in @saved.members {
     invariant every leaver in leavers {
@@ -281,8 +279,8 @@ fn renumbered(outcomes: [Outcome], before: [Member], after: [Member]) -> List<Ou
       and (outcome is :made_up(_)) == (result[at] is :made_up(_))
   }
 
-  keys = after.map(member => unicode.name_key(member.name))
-  positions = before.map(member => keys.find(unicode.name_key(member.name)))
+  keys = after.map(member => name_key(member.name))
+  positions = before.map(member => keys.find(name_key(member.name)))
   outcomes.map(outcome => {
     who = outcome.named() else return Outcome.unclaimed
     now = positions[who] else panic("whoever a kept session names is still on the chart")
@@ -329,7 +327,7 @@ spec fn has_name_on_chart(name: Str, saved: Door, until: time.Date) -> Bool {
 spec fn are_keys_of(keys: [Text?], saved: Door, until: time.Date) -> Bool {
   keys.size == saved.members.size and every who, member in saved.members {
     if is_on_chart(who, saved, until) {
-      keys[who] == unicode.name_key(member.name)
+      keys[who] == name_key(member.name)
     } else {
       keys[who] is none
     }

@@ -12,6 +12,18 @@ fn is_label(text: Str) -> Bool {
   not unicode.trim(text).is_empty() and not text.chars.any(char => char.is_unsafe_to_print())
 }
 
+// Two names are the same if their keys are. Turkish pairs I with ı and İ with i, and a name doesn't
+// say which language it's in, so all four count as one letter.
+pub fn name_key(name: Str) -> Text {
+  dotted = "i\u{307}"  // This is Unicode's lower case of İ.
+  key = unicode.name_key(name)
+  if not key.contains("ı") and not key.contains(dotted) { return key }
+
+  var plain = key.replace("ı", "i")
+  while plain.contains(dotted) { plain = plain.replace(dotted, "i") }
+  unicode.name_key(plain)  // An accent that follows may now join the i.
+}
+
 // A session that comes back every week.
 pub data Slot {
   hours: Hours,
@@ -158,7 +170,7 @@ spec fn is_valid(file: File) -> Bool {
 pub spec fn have_different_keys(households: [Household]) -> Bool {
   every later in 0..households.size {
     every earlier in 0..later {
-      unicode.name_key(households[earlier].name) != unicode.name_key(households[later].name)
+      name_key(households[earlier].name) != name_key(households[later].name)
     }
   }
 }
@@ -182,11 +194,11 @@ pub fn check_names(households: [Household]) {
 
   var seen = Set<Text>()
   for at, household in households {
-    invariant every earlier in households[..at] { seen.has(unicode.name_key(earlier.name)) }
+    invariant every earlier in households[..at] { seen.has(name_key(earlier.name)) }
     invariant every key in seen {
-      any earlier in 0..at { unicode.name_key(households[earlier].name) == key }
+      any earlier in 0..at { name_key(households[earlier].name) == key }
     }
 
-    if not seen.add(unicode.name_key(household.name)) { fail Mistake.same_name(household.name) }
+    if not seen.add(name_key(household.name)) { fail Mistake.same_name(household.name) }
   }
 }

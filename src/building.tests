@@ -72,6 +72,7 @@ test "a building needs sessions, and households with different names" {
   expect read_parts(sessions: "") fails Mistake.no_sessions
   expect read_parts(households: "") fails Mistake.no_households
   expect read_parts(households: `{"name":"Åberg"},{"name":"åberg "}`) fails Mistake.same_name(_)
+  expect read_parts(households: `{"name":"IŞIK"},{"name":"Işık"}`) fails Mistake.same_name(_)
 }
 
 test "a misspelled wish or an unprintable name is refused" {

@@ -114,12 +114,14 @@ spec fn is_record_of(door: Door, plan: Plan) -> Bool {
     }
 }
 
-pub type Mistake = no_chart | damaged
+pub type Mistake = no_chart | two_spellings(Text) | damaged
 
 Mistake is Shown {
   fn text(self) -> LogLine {
     match self {
       :no_chart => "an earlier version saved this without its chart: deal and save the year again"
+      :two_spellings(name) =>
+        "this chart has two spellings of {name}, so it can be carried but not amended"
       :damaged => "this file is damaged: its chart doesn't add up to its tallies"
     }
   }
@@ -134,7 +136,12 @@ pub fn chart_of(saved: Ledger) -> Door {
   claim if succeeds { have_different_names(result.members) }
 
   door = saved.door else fail Mistake.no_chart
-  building.check_names(as_households(door.members)) catch _ { fail Mistake.damaged }
+  building.check_names(as_households(door.members)) catch e {
+    // An earlier version took YILMAZ and Yılmaz for two households, with a tally each.
+    if e is :same_name(name) and saved.tallies.has(name) { fail Mistake.two_spellings(name) }
+    fail Mistake.damaged
+  }
+
   if not door.is_well_formed(saved.year) or not door.adds_up_to(saved) { fail Mistake.damaged }
   door
 }
@@ -159,9 +166,15 @@ fn Door.adds_up_to(self, saved: Ledger) -> Bool {
 
   sessions = @turns.map(turn => turn.session())
   closing = rota.keep(sessions, @turns.map(turn => turn.outcome), openings(@members)).closing
-  saved.is_carried == (@carried is not none)
-    and saved.tallies
-      == ledger.updated(@carried?.tallies else Map(), as_households(@members), closing)
+  carried = (@carried else Carried {}).tallies
+  var expected = ledger.updated(carried, as_households(@members), closing)
+
+  // An earlier version kept the carried tally of YILMAZ beside that of Yılmaz.
+  for name, tally in carried {
+    if saved.tallies.has(name) and not expected.has(name) { expected[name] = tally }
+  }
+
+  saved.is_carried == (@carried is not none) and saved.tallies == expected
 }
 
 // This is only for counting. It's closed if somebody lost it, and gives no reason.

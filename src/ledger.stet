@@ -1,8 +1,7 @@
 // The tallies that one year hands to the next.
 import json { Json }
-import unicode
 import ./almanac { Year }
-import ./building { Household, Label }
+import ./building { Household, Label, name_key }
 import ./door { Door }
 import ./rota { Count, Tally }
 
@@ -31,7 +30,7 @@ pub fn Ledger.other_building(self, name: Str) -> Label? {
   claim result is none or result == @building
 
   owner = try @building
-  if unicode.name_key(owner) == unicode.name_key(name) { none } else { owner }
+  if name_key(owner) == name_key(name) { none } else { owner }
 }
 
 pub type Mistake =
@@ -164,7 +163,7 @@ pub spec fn is_up_to_date(tally: Tally, carried: Carried) -> Bool {
 }
 
 // Names that one building couldn't have side by side are the same name.
-pub spec fn is_same_name(a: Str, b: Str) -> Bool { unicode.name_key(a) == unicode.name_key(b) }
+pub spec fn is_same_name(a: Str, b: Str) -> Bool { name_key(a) == name_key(b) }
 
 pub spec fn has_tally(name: Str, carried: Map<Text, Tally>) -> Bool {
   any spelling, _ in carried { is_same_name(spelling, name) }
@@ -240,8 +239,8 @@ fn find_spelling(carried: Carried, name: Str) -> Text? {
   is_exact = carried.tallies.has(name)
   if is_exact and not is_absent(carried, name) { return name }
 
-  key = unicode.name_key(name)
-  spellings = carried.tallies.keys().filter(spelling => unicode.name_key(spelling) == key)
+  key = name_key(name)
+  spellings = carried.tallies.keys().filter(spelling => name_key(spelling) == key)
   if spellings.last_where(spelling => not is_absent(carried, spelling)) is some(listed) {
     return listed
   }
@@ -255,8 +254,7 @@ fn is_absent(carried: Carried, spelling: Str) -> Bool {
 
   carried.absent.any(
     absentee => absentee == spelling
-      or (not carried.tallies.has(absentee)
-        and unicode.name_key(absentee) == unicode.name_key(spelling))
+      or (not carried.tallies.has(absentee) and name_key(absentee) == name_key(spelling))
   )
 }
 
@@ -315,9 +313,9 @@ pub fn updated(
   }
 
   names = households.map(household => "{household.name}")
-  keys = names.map(name => unicode.name_key(name))
+  keys = names.map(name => name_key(name))
   var tallies = copy carried
-  tallies.retain((name, _) => names.has(name) or not keys.has(unicode.name_key(name)))
+  tallies.retain((name, _) => names.has(name) or not keys.has(name_key(name)))
   for who, household in households { tallies[household.name] = closing[who] }
   tallies
 }
