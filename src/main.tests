@@ -903,3 +903,57 @@ test "a chart with two spellings can be carried, but not amended" with scenarios
     )
   })
 }
+
+fn write_small(name: Str, households: [Str], closures: Str = "") {
+  file = building_file(
+    `{"hours":"07:00-12:00"},`
+      + `{"hours":"17:00-22:00","days":["monday","wednesday","friday"],"popular":true}`,
+    `{"name":"Berg"},` + households.join(","),
+    closures,
+  )
+  write_file("in", file.replace("Linden", name))
+}
+
+test "a year with another building's run, an empty flat, a late leak and retyped names"
+    with scenarios {
+  with_tool(() => {
+    (chen, olsson) = (`{"name":"Chen"}`, `{"name":"Olsson","starts_like":"Farah"}`)
+    capitals = `{"name":"YILMAZ"},{"name":"ÇELİK"}`
+    write_small("Brf Linden", [chen, `{"name":"Farah"}`, capitals])
+    expect_chart("in 2027 --save a", "e4288ea5478434e2")
+
+    write_small("Brf Eken", [chen, `{"name":"Dahl"}`])
+    expect run_command("in 2027 --save a") == refusal(
+      `won't replace a, which was saved for "Brf Linden": save "Brf Eken" to another file`
+    )
+
+    write_small("Brf Linden", [chen, capitals])
+    expect_chart("in 2027 --amend a --keep-until 2027-02-28 --save a", "41b2f53ee2ffb20c")
+
+    write_small("Brf Linden", [olsson, capitals])
+    moved_in = amend_until("08-31")
+    expect moved_in.stderr == stale_warning("Olsson") and digest(moved_in) == "19e80579c90fdbb3"
+
+    leak = `{"dates":"2027-06-09","reason":"Leak"}`
+    write_small("Brf Linden", [olsson, capitals], leak)
+    expect amend_until("06-30") == refusal(
+      "a: an earlier amendment took out Chen, which still has sessions: "
+        + "keep until 2027-08-31 or later"
+    )
+
+    write_small("BRF LINDEN", [olsson, `{"name":"YILMAZ"},{"name":"Çelik"}`], leak)
+    expect_chart("in 2027 --amend a --keep-until 2027-09-30 --save a", "b6263eb3e985941a")
+
+    write_small("Brf Almen", [olsson, `{"name":"Yılmaz"},{"name":"Çelik"}`])
+    renamed = run_command("in 2028 --carry a")
+    expect_warnings(renamed, other_building_warning("BRF LINDEN", "Brf Almen"))
+    expect digest(renamed) == "ed3f872cf222e451"
+
+    farah = `{"name":"Farah",` + tuesday_mornings + "}"
+    haddad = `{"name":"Haddad","never":[` + all_but_tuesday + "]}"
+    write_small("Brf Linden", [farah, haddad])
+    crowded_out = run_command("in 2027")
+    expect_warnings(crowded_out, no_session_warning("Haddad"))
+    expect digest(crowded_out) == "74883bf5b940264b"
+  })
+}
