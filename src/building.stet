@@ -194,7 +194,6 @@ pub fn check_names(households: [Household]) {
 
   var seen = Set<Text>()
   for at, household in households {
-    invariant every earlier in households[..at] { seen.has(name_key(earlier.name)) }
     invariant every key in seen {
       any earlier in 0..at { name_key(households[earlier].name) == key }
     }

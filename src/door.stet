@@ -89,6 +89,10 @@ pub fn Plan.to_ledger(self, year: Year, building_name: Label, households: [House
   listed = households.size
   Carried { tallies, absent } =
     ledger.closed(@carried_with_leavers(listed), households, @rota.closing[..listed])
+
+  // Listed or not, each member has a tally under its own spelling.
+  prove every who, member in @members { identical(tallies.get(member.name), @rota.closing[who]) }
+
   turns = @rota.entries.map(entry => turn_of(entry))
   door = Door { carried: @carried, members: @members, turns, is_amended: @is_amended }
   Ledger { year, building: building_name, is_carried: @carried is not none, tallies, absent, door }
