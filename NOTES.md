@@ -86,6 +86,8 @@
   `starts_like` that names one on the chart comes before its own carried tally.
 - A household that an amendment adds with a tally that's both old and stale only gets the warning
   for an old one.
+- A household that was listed when the amended file was saved has no stale tally, even if it counts
+  as never added, and so opens from its carried tally again.
 - Sessions are compared with the saved chart's day by day, however the building file groups them.
 - A saved file is too damaged to amend if its chart doesn't add up to its tallies, as after an edit
   by hand. It can still be carried.

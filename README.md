@@ -34,7 +34,7 @@ The exit code is 1 for a problem with a file, and 2 for a wrong command line.
 
 Dealing the year again moves most sessions. `--amend FILE --keep-until DATE` keeps the chart that
 `--save` wrote to FILE through DATE, and only deals the rest. Give no `--carry`, since FILE has what
-the year carried. You can amend again with any date, or carry the result into the next year.
+the year carried. You can amend the result again, or carry it into the next year.
 
 **A sudden closure.** A leak closes the room on 9 March, and people have made plans for the month.
 Add `{"dates": "2027-03-09", "reason": "Leak"}` to the building file's closures, and run:
@@ -58,8 +58,11 @@ household that an amendment added counts as never added until a kept session nam
 
 Once Chen is taken out, an amendment that would give away one of its sessions, even a lost one, is
 refused, and says which date to keep until. So enter a leak in June with `--keep-until 2027-08-31`.
-A newcomer's own moving day isn't remembered: if you keep until an earlier date than Olsson's move,
-and that isn't refused, Olsson can get sessions before it has moved in.
+There are two limits:
+
+- A newcomer's own moving day isn't remembered. If you keep until an earlier date than Olsson's
+  move, and that isn't refused, Olsson can get sessions before it has moved in.
+- Only the moves in FILE are known, so always amend the latest file.
 
 **Bringing a move forward** takes two amendments. If Chen now leaves on 30 June, list Chen again in
 place of Olsson, and amend with `--keep-until 2027-06-30`. Then replace Chen with Olsson once more,
@@ -245,12 +248,13 @@ Of any amendment that isn't refused:
   the order of those that have left.
 - That a household from the year's first chart is never taken for one that an amendment added.
 - That an amendment is only refused when it should be, that a damaged file is refused, and the words
-  of each refusal. Damage that leaves the chart adding up to its tallies isn't noticed.
+  of each refusal, including the household and the date that it names. Damage that leaves the chart
+  adding up to its tallies isn't noticed.
 - Turning the result into the printed chart and tallies. test/audit.py checks printed charts
   against the rules, for up to twelve years with households that move, for years that are amended
   again and again, and for 300 households.
-- The warning about a newcomer that starts from zero, the printing of all warnings, and that
-  nobody else gets one.
+- The warning about a newcomer that starts from zero, the printing of all warnings, their advice,
+  and that nobody else gets one.
 - Writing the saved file: its format, that it does replace what it may, and that a crash or a second
   run leaves the old tallies or the new ones, and never a part. An amendment doesn't undo what
   another run saved to its file meanwhile.
