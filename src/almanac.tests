@@ -1,17 +1,17 @@
-fn day_at(text: Str) -> Day {
+fn python_day(text: Str) -> Day {
   date = time.Date.parse(text) else panic("that's a date")
   days_of(date.year)[date.day_of_year() - 1]
 }
 
 test "week 53 is followed by week 1, so two odd weeks come in a row" {
-  expect day_at("2026-12-27") is Day { weekday: :sunday, week: 52, .. }
-  expect day_at("2026-12-28") is Day { weekday: :monday, week: 53, .. }
-  expect day_at("2027-01-03") is Day { weekday: :sunday, week: 53, .. }
-  expect day_at("2027-01-04") is Day { weekday: :monday, week: 1, .. }
+  expect python_day("2026-12-27") is Day { weekday: :sunday, week: 52, .. }
+  expect python_day("2026-12-28") is Day { weekday: :monday, week: 53, .. }
+  expect python_day("2027-01-03") is Day { weekday: :sunday, week: 53, .. }
+  expect python_day("2027-01-04") is Day { weekday: :monday, week: 1, .. }
 }
 
 test "week 1 can begin in December" {
-  expect day_at("2029-12-31") is Day { weekday: :monday, week: 1, .. }
+  expect python_day("2029-12-31") is Day { weekday: :monday, week: 1, .. }
 }
 
 test "a leap year has 366 days" {

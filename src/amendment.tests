@@ -1,6 +1,9 @@
 import ./building { Building }
 import ./rota { Count }
-import ./samples { building_file, day_at, days_from, evenings, named, with_regular }
+import ./samples {
+  building_file, day_at, days_from, evenings, mornings, named, tuesday_leak, with_evenings,
+  with_regular,
+}
 
 fn house_of(households: Str, closures: Str = "", slots: Str = evenings) -> Building {
   building.read(building_file(slots, households, closures))
@@ -66,10 +69,6 @@ fn Dealt.counts(self) -> Text {
 
 fn like(name: Str, other: Str) -> Text { `{"name":"` + name + `","starts_like":"` + other + `"}` }
 
-fn with_evenings(had: Size) -> Tally { Tally { popular: Count { had } } }
-
-const tuesday_leak = `{"dates":"2027-01-05","reason":"Leak"}`
-
 test "kept sessions follow the name, however it's typed and wherever it's listed" {
   first = fresh(house_of(named("ABC")))
   expect first.chart() == "A B C A B C A B C"
@@ -77,7 +76,6 @@ test "kept sessions follow the name, however it's typed and wherever it's listed
 }
 
 test "a regular time that's added or taken out only counts after the date" {
-  mornings = `{"hours":"07:00-10:00"}`
   plain = house_of(named("ABC"), slots: mornings)
   regular = house_of(named("AB") + "," + with_regular("C", mornings), slots: mornings)
   expect fresh(plain).amended(7, regular).chart() == "A B C A C C C C C"
@@ -85,7 +83,6 @@ test "a regular time that's added or taken out only counts after the date" {
 }
 
 test "a kept session that's closed is lost by its holder, even at another's regular time" {
-  mornings = `{"hours":"07:00-10:00"}`
   households = named("AB") + "," + with_regular("C", mornings)
   first = fresh(house_of(named("ABC"), slots: mornings))
   expect first.amended(5, house_of(households, tuesday_leak, mornings))
@@ -203,7 +200,7 @@ test "a move keeps its date, even for a lost session, unless the household is li
 }
 
 test "of several that were taken out, the one with the latest session by the clock is named" {
-  slots = `{"hours":"07:00-10:00"},` + evenings
+  slots = "{mornings},{evenings}"
   only_c = house_of(named("C"), slots: slots)
   moved = fresh(house_of(named("CDAB"), slots: slots)).amended(5, only_c)
 

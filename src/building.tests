@@ -1,9 +1,6 @@
-import ./samples { day_at, days_from, hours_at }
+import ./samples { day_at, days_from, hours_at, mornings }
 
-fn read_parts(
-  sessions: Str = `{"hours":"07:00-10:00"}`,
-  households: Str = `{"name":"Berg"}`,
-) -> Building {
+fn read_parts(sessions: Str = mornings, households: Str = `{"name":"Berg"}`) -> Building {
   read(`{"name":"Linden","sessions":[` + sessions + `],"households":[` + households + "]}")
 }
 

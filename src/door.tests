@@ -1,9 +1,8 @@
-import ./samples { building_file, days_from, evenings, named }
+import ./samples { building_file, days_from, evenings, named, tuesday_leak }
 
 // A week in which B loses Tuesday and makes it up on Wednesday. Gone left the year before.
 fn saved_week() -> Ledger {
-  closure = `{"dates":"2027-01-05","reason":"Leak"}`
-  house = building.read(building_file(evenings, named("AB"), closure))
+  house = building.read(building_file(evenings, named("AB"), tuesday_leak))
   members = house.households.map(household => Member { name: household.name, opening: Tally {} })
   sessions = timetable.sessions_of(house, days_from("2027-01-04", 7))
   plan = Plan {

@@ -1,7 +1,5 @@
-import ./samples { building_file, day_at, days_from, four_a_day }
+import ./samples { building_file, day_at, days_from, four_a_day, with_evenings }
 import ./timetable
-
-fn with_evenings(had: Size) -> Tally { Tally { popular: Count { had } } }
 
 fn carried_of(tallies: Map<Text, Tally>) -> Carried { Carried { tallies } }
 

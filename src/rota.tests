@@ -1,6 +1,8 @@
 import random
 import ./almanac { Day }
-import ./samples { building_file, days_from, evenings, four_a_day, named, with_regular }
+import ./samples {
+  building_file, days_from, evenings, four_a_day, mornings, named, tuesday_leak, with_regular,
+}
 
 fn deal_file(file: Str, days: [Day], opening: List<Tally>? = none) -> Rota {
   house = building.read(file)
@@ -39,9 +41,8 @@ test "a session that everybody ruled out is left free" {
 }
 
 test "the household that loses a session gets the next one" {
-  closure = `{"dates":"2027-01-05","reason":"Leak"}`
-  expect letters(building_file(evenings, named("ABC"), closure), 5) == "AbB+CA"
-  expect letters(building_file(`{"hours":"07:00-10:00"}`, named("ABC"), closure), 5) == "AbB+CA"
+  expect letters(building_file(evenings, named("ABC"), tuesday_leak), 5) == "AbB+CA"
+  expect letters(building_file(mornings, named("ABC"), tuesday_leak), 5) == "AbB+CA"
 }
 
 // B and C have had none, so they go before A's session is made up.
@@ -115,7 +116,6 @@ test "a closure that's added later leaves the days before it as they were" {
   expect changed.entries[..31 * 4] == planned.entries[..31 * 4]
 }
 
-const mornings = `{"hours":"07:00-10:00"}`
 const tuesdays = `{"days":["tuesday"]}`
 
 test "a household has its regular time every week, and it counts as its turn" {
@@ -217,8 +217,6 @@ fn letters_after_change(before: Str, after: Str, kept: Size) -> Text {
     redeal(timetable.sessions_of(house, days), saved, house.households, List.filled(3, Tally {}))
   )
 }
-
-const tuesday_leak = `{"dates":"2027-01-05","reason":"Leak"}`
 
 test "a kept session that's now closed is lost, and isn't made up until after the kept ones" {
   expect letters_after_change("", "", 6) == "ABCABCAB"
@@ -326,7 +324,7 @@ fn model_outcome(session: Session, households: [Household], pasts: [Past]) -> Ou
     owed: past.popular.owed + past.ordinary.owed,
   })
 
-  // This is rule 3, which comes before regular times.
+  // This is rule 3 in NOTES.md, which comes before regular times.
   if session.is_popular {
     keep_lowest(edit line, who => {
       pasts[who].popular.had + if is_closed { pasts[who].popular.owed } else { 0 }

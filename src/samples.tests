@@ -1,6 +1,7 @@
 // Helpers that the other tests share.
 import time
 import ./almanac { Day, Weekday }
+import ./rota { Count, Tally }
 import ./times { Hours }
 
 // This doesn't ask Python.
@@ -16,6 +17,11 @@ pub const four_a_day = `{"hours":"07:00-10:00"},{"hours":"10:00-13:00"},{"hours"
   + `{"hours":"17:00-21:00","popular":true}`
 
 pub const evenings = `{"hours":"17:00-21:00","popular":true}`
+pub const mornings = `{"hours":"07:00-10:00"}`
+
+pub const tuesday_leak = `{"dates":"2027-01-05","reason":"Leak"}`
+
+pub fn with_evenings(had: Size) -> Tally { Tally { popular: Count { had } } }
 
 // Each argument is the inside of a JSON list.
 pub fn building_file(sessions: Str, households: Str, closures: Str = "") -> Text {
