@@ -1,11 +1,9 @@
-import codec
-import sha256
 import server/scenarios {
   CommandResult, check_all_or_nothing, check_concurrent, read_file, run_command, write_file,
 }
 import ./samples { building_file, evenings, named }
 
-fn with_tool(scene: fn()) {
+pub fn with_tool(scene: fn()) {
   scenarios.run(
     main,
     autostart: false,
@@ -14,7 +12,7 @@ fn with_tool(scene: fn()) {
   )
 }
 
-fn refusal(message: Str) -> CommandResult {
+pub fn refusal(message: Str) -> CommandResult {
   CommandResult { exit_code: 1, stderr: "laundry-rota: {message}\n" }
 }
 
@@ -185,7 +183,7 @@ fn after_a_year_away(scene: fn()) {
   })
 }
 
-fn old_tally_warning(name: Str) -> Text {
+pub fn old_tally_warning(name: Str) -> Text {
   "laundry-rota: {name} opens with the old tally of a household that wasn't here last year\n"
     + "laundry-rota: to start it level, set its starts_like to a household that was\n"
 }
@@ -313,7 +311,10 @@ test "without --carry everybody starts from zero, even with starts_like" with sc
   })
 }
 
-const amend_march = "in 2027 --amend a --keep-until 2027-03-31"
+// The command that amends the file a, through a day of 2027 such as 03-31.
+pub fn amend_until(day: Str, save_to: Str = "a") -> Text {
+  "in 2027 --amend a --keep-until 2027-{day} --save {save_to}"
+}
 
 test "amending with an unchanged building file only adds a line under the title" with scenarios {
   with_tool(() => {
@@ -352,7 +353,7 @@ test "the options for amending go together, without --carry, and with a day of t
 
 fn expect_amendment_refused(message: Str) {
   before = read_file("a")
-  expect run_command("{amend_march} --save a") == refusal(message)
+  expect run_command(amend_until("03-31")) == refusal(message)
   expect read_file("a") == before
 }
 
@@ -373,7 +374,7 @@ test "only a whole chart of the same year can be amended" with scenarios {
     expect_amendment_refused("a: this file is damaged: its chart doesn't add up to its tallies")
 
     write_file("a", saved[..saved.size / 2])
-    cut_short = run_command("{amend_march} --save b")
+    cut_short = run_command(amend_until("03-31", save_to: "b"))
     expect cut_short.exit_code == 1 and cut_short.stdout == "" and read_file("b") is none
   })
 }
@@ -419,7 +420,7 @@ test "only an amendment replaces an amended file" with scenarios {
   with_tool(() => {
     _ = run_command("in 2026 --save last")
     _ = run_command("in 2027 {each("", "--carry last ")}--save a")
-    expect run_command("{amend_march} --save a").exit_code == 0
+    expect run_command(amend_until("03-31")).exit_code == 0
     before = read_file("a")
     expect run_command("in 2027 {each("", "--carry last ")}--save a") == refusal(
       "won't replace a, which has been amended: give --amend, or remove the file to start afresh"
@@ -436,7 +437,7 @@ test "an amendment counts as carried if its file did" with scenarios {
     _ = run_command("in 2027 --carry last --save b")
     expect run_command("in 2027 --amend b --keep-until 2027-03-31 --save b").exit_code == 0
     before = read_file("b")
-    expect run_command("{amend_march} --save b") == refusal(
+    expect run_command(amend_until("03-31", save_to: "b")) == refusal(
       "won't replace b, which was dealt with --carry: amend that file, or remove the file to start afresh"
     )
     expect read_file("b") == before
@@ -449,7 +450,7 @@ test "an amendment doesn't undo what another run saves meanwhile" with scenarios
     _ = run_command("in 2027 --save a")
     write_file("other", building_file(evenings, named("ABD")))
     check_concurrent(
-      "{amend_march} --save a",
+      amend_until("03-31"),
       each("other 2027 --amend a --keep-until 2027-01-31 --save a", "other 2027 --save a"),
       busy: ["changed meanwhile"],
     )
@@ -459,133 +460,11 @@ test "an amendment doesn't undo what another run saves meanwhile" with scenarios
 test "whatever fails, an amended file is the old one or the new one" with scenarios {
   with_tool(() => {
     _ = run_command("in 2027 --save a")
-    check_all_or_nothing("{amend_march} --save a")
+    check_all_or_nothing(amend_until("03-31"))
   })
 }
 
-fn write_eken(closures: [Str], households: Str) {
-  file = building_file(
-    `{"hours":"07:00-12:00"},{"hours":"17:00-22:00","popular":true}`,
-    `{"name":"Andersson"},{"name":"Berg","weeks":"odd"},` + households,
-    closures.join(","),
-  )
-  write_file("in", file.replace("Linden", "Brf Eken"))
-}
-
-// Stands for a whole year's chart, as the owner gave it.
-fn digest(result: CommandResult) -> Text { codec.hex(sha256.sha256(result.stdout))[..16] }
-
-test "a year with a leak, postponed pipe work and a move" with scenarios {
-  with_tool(() => {
-    pipe_work = `{"dates":"2027-05-10..2027-05-11","reason":"Pipe work"}`
-    leak = `{"dates":"2027-03-09..2027-03-10","hours":"15:00-24:00","reason":"Leak"}`
-    at_first = `{"name":"Chen"},{"name":"Dahl"},{"name":"Ek"}`
-    write_eken([pipe_work], at_first)
-    expect digest(run_command("in 2027 --save a")) == "15511717da88173d"
-
-    write_eken([pipe_work, leak], at_first)
-    expect digest(run_command("{amend_march} --save a")) == "a6c94e97d0a6babb"
-
-    closures: List<Str> = [`{"dates":"2027-05-24..2027-05-25","reason":"Pipe work"}`, leak]
-    amend_august = "in 2027 --amend a --keep-until 2027-08-31 --save a"
-    write_eken(closures, at_first.replace("Chen", "Farah"))
-    forgotten = run_command(amend_august)
-    expect forgotten.stderr.starts_with("laundry-rota: Farah has no tally")
-    expect digest(forgotten) == "1763d2ec21a943a9"
-
-    moved = `{"name":"Farah","starts_like":"chen"},{"name":"Dahl"},{"name":"Ek"}`
-    write_eken(closures, moved)
-    corrected = run_command(amend_august)
-    expect corrected.stdout.contains("""
-      Popular sessions
-      Household  Before  This year  Total  Lost  Made up  Still owed
-      Andersson       0         72     72     0        0           0
-      Berg            0         71     71     2        2           0
-      Farah          48         24     72     0        0           0
-      Dahl            0         73     73     1        1           0
-      Ek              0         73     73     0        0           0
-      Chen            0         48     48     1        1           0
-      """)
-    expect corrected.stderr == "" and digest(corrected) == "e8c67b0405b63f45"
-
-    afresh = run_command("in 2027 --save a")
-    expect afresh.exit_code == 1 and afresh.stdout == "" and afresh.stderr.contains("--amend")
-
-    write_eken(closures, moved.replace(`"Dahl"`, `"Dahl","never":[{"days":["sunday"]}]`))
-    unwanted = run_command("in 2027 --amend a --keep-until 2027-09-30 --save a")
-    expect unwanted.exit_code == 1 and unwanted.stdout == "" and unwanted.stderr.contains("Dahl")
-
-    write_eken(closures, moved)
-    too_late = run_command("in 2027 --amend a --keep-until 2028-01-01 --save a")
-    expect too_late.exit_code == 2 and too_late.stdout == ""
-
-    write_eken(closures, moved + `,{"name":"Chen"}`)
-    next = run_command("in 2028 --carry a")
-    expect next.stderr == old_tally_warning("Chen") and digest(next) == "0cbb18269c78a0cc"
-  })
-}
-
-// Each of `wishes` is a household's name, and the keys that it's given.
-fn write_asken(wishes: [(Str, Str)]) {
-  var file = building_file(
-    `{"hours":"07:00-12:00"},{"hours":"12:00-17:00","days":["tuesday","thursday"]},`
-      + `{"hours":"17:00-22:00","days":["monday","wednesday","friday"],"popular":true}`,
-    `{"name":"Andersson"},{"name":"Berg","weeks":"odd"},{"name":"Chen"},{"name":"Dahl"},`
-      + `{"name":"Ek"},{"name":"Farah"}`,
-    `{"dates":"2027-03-08..2027-03-10","reason":"Pipe work"}`,
-  )
-  for (name, keys) in wishes { file = file.replace("\"{name}\"", "\"{name}\",{keys}") }
-  write_file("in", file.replace("Linden", "Brf Asken"))
-}
-
-fn expect_chart(command: Str, expected: Str) {
-  result = run_command(command)
-  expect result.exit_code == 0 and result.stderr == "" and digest(result) == expected
-}
-
-const tuesday_mornings = `"regular":[{"days":["tuesday"],"hours":"07:00-12:00"}]`
-
-test "a year with regular times: alone, with other wishes, shared, and partly matching"
-    with scenarios {
-  with_tool(() => {
-    write_asken([("Farah", tuesday_mornings)])
-    expect_chart("in 2027", "316c4c68875f49b5")
-
-    saturdays = `"regular":[{"days":["saturday"]}],"never":[{"dates":"2027-07-05..2027-07-25"}]`
-    write_asken([("Berg", tuesday_mornings), ("Ek", saturdays)])
-    expect_chart("in 2027", "cf3e046f791fc7ce")
-
-    write_asken([("Chen", tuesday_mornings), ("Farah", tuesday_mornings)])
-    expect_chart("in 2027", "7a509d6888d8ebbe")
-
-    spring = `{"days":["thursday"],"hours":"11:00-12:01","dates":"2027-02-01..2027-04-30"}`
-    write_asken([
-      ("Chen", `"regular":[]`),
-      ("Dahl", `"regular":[` + spring + "]"),
-      ("Ek", `"regular":[{"hours":"05:00-07:00"}]`),
-    ])
-    expect_chart("in 2027", "d19874f84fe1aaeb")
-  })
-}
-
-test "a mistake in a regular time is named" with scenarios {
-  with_tool(() => {
-    write_asken([("Farah", `"regular":[{}]`)])
-    expect run_command("in 2027")
-      == refusal(`in: "households[5].regular[0]": must have dates, weeks, days or hours`)
-  })
-}
-
-test "a regular time is added in the summer, and the year is carried" with scenarios {
-  with_tool(() => {
-    write_asken([])
-    expect_chart("in 2027 --save a", "2c11173222d9dd7f")
-
-    write_asken([("Farah", tuesday_mornings)])
-    expect_chart("in 2027 --amend a --keep-until 2027-06-29 --save a", "e39b7722656c519a")
-    expect_chart("in 2028 --carry a", "080eecbaad30b26a")
-  })
-}
+pub const tuesday_mornings = `"regular":[{"days":["tuesday"],"hours":"07:00-12:00"}]`
 
 test "after a day's absence, starts_like replaces a tally with what it was owed" with scenarios {
   with_tool(() => {
@@ -605,9 +484,9 @@ test "after a day's absence, starts_like replaces a tally with what it was owed"
 
 const sample: [u8] = embed "../example/linden.json"
 
-// Writes the sample building, with each pair's first text replaced by its second.
-fn write_sample(changes: [(Str, Str)]) {
-  var file = sample.utf8_lossy()
+// Writes the building file, with each pair's first text replaced by its second.
+pub fn write_building(original: Str, changes: [(Text, Text)] = []) {
+  var file = Text(original)
   for (before, after) in changes {
     expect file.count(before) == 1
     file = file.replace(before, after)
@@ -615,6 +494,8 @@ fn write_sample(changes: [(Str, Str)]) {
 
   write_file("in", file)
 }
+
+fn write_sample(changes: [(Text, Text)]) { write_building(sample.utf8_lossy(), changes) }
 
 // The file a has the sample's 2027.
 fn with_sample(scene: fn()) {
@@ -625,33 +506,29 @@ fn with_sample(scene: fn()) {
   })
 }
 
-fn amend_until(day: Str) -> CommandResult {
-  run_command("in 2027 --amend a --keep-until 2027-{day} --save a")
-}
-
-fn expect_warnings(result: CommandResult, warnings: Str) {
+pub fn expect_warnings(result: CommandResult, warnings: Str) {
   expect result.stderr == warnings
   expect result.exit_code == 0 and result.stdout.starts_with("Laundry rota for ")
 }
 
-const olsson_for_chen: (Str, Str) = (`"Chen", "weeks": "even"`, `"Olsson", "starts_like": "Chen"`)
+const olsson_for_chen: (Text, Text) = (`"Chen", "weeks": "even"`, `"Olsson", "starts_like": "Chen"`)
 
-const june_leak: (Str, Str) =
+const june_leak: (Text, Text) =
   (`"closures": [`, `"closures": [{"dates": "2027-06-09", "reason": "Leak"},`)
 
 test "a later amendment can't move a household out early" with scenarios {
   with_sample(() => {
     write_sample([olsson_for_chen])
-    expect_warnings(amend_until("08-31"), "")
+    expect_warnings(run_command(amend_until("08-31")), "")
 
     write_sample([olsson_for_chen, june_leak])
     before = read_file("a")
-    early = amend_until(each("06-30", "08-27"))
+    early = run_command(amend_until(each("06-30", "08-27")))
     expect early.exit_code == 1 and read_file("a") == before
     expect early == refusal(
       "a: an earlier amendment took out Chen, which still has sessions: keep until 2027-08-28 or later"
     )
-    expect_warnings(amend_until("08-28"), "")
+    expect_warnings(run_command(amend_until("08-28")), "")
   })
 }
 
@@ -660,17 +537,17 @@ test "a move is brought forward by listing the household again, and then removin
   with_sample(() => {
     write_sample([olsson_for_chen])
     direct = run_command("in 2027 --amend a --keep-until 2027-06-30")
-    expect_warnings(amend_until("08-31"), "")
+    expect_warnings(run_command(amend_until("08-31")), "")
     write_sample([])
-    expect_warnings(amend_until("06-30"), "")
+    expect_warnings(run_command(amend_until("06-30")), "")
     write_sample([olsson_for_chen])
-    expect direct.exit_code == 0 and amend_until("06-30") == direct
+    expect direct.exit_code == 0 and run_command(amend_until("06-30")) == direct
   })
 }
 
-const as_eken: (Str, Str) = ("Brf Linden", "Brf Eken")
+const as_eken: (Text, Text) = ("Brf Linden", "Brf Eken")
 
-fn other_building_warning(saved: Str, own: Str) -> Text {
+pub fn other_building_warning(saved: Str, own: Str) -> Text {
   "laundry-rota: a was saved for \"{saved}\", and this is \"{own}\": check that it's the right file\n"
 }
 
@@ -692,7 +569,7 @@ test "a renamed building is warned, and can go on in a new file" with scenarios 
     warning = other_building_warning("Brf Linden", "Brf Eken")
     expect_warnings(run_command("in 2028 --carry a --save b"), warning)
     expect_warnings(run_command("in 2029 --carry b"), "")
-    expect_warnings(run_command("{amend_march} --save c"), warning)
+    expect_warnings(run_command(amend_until("03-31", save_to: "c")), warning)
     expect_warnings(run_command("in 2028 --carry c"), "")
   })
 }
@@ -708,11 +585,11 @@ test "any run replaces a file under the same name or none, and no other" with sc
     before = read_file("a")
     result = run_command(
       each(
-        "in 2027",
-        "in 2027 --carry last",
-        amend_march,
-        "in 2027 --amend own --keep-until 2027-03-31",
-      ) + " --save a"
+        "in 2027 --save a",
+        "in 2027 --carry last --save a",
+        amend_until("03-31"),
+        "in 2027 --amend own --keep-until 2027-03-31 --save a",
+      )
     )
     if owner == "" or owner.contains("LINDEN") {
       expect_warnings(result, "")
@@ -731,11 +608,12 @@ test "of two buildings that save to one new file at once, the second is refused"
   })
 }
 
-fn no_session_warning(name: Str) -> Text {
+pub fn no_session_warning(name: Str) -> Text {
   "laundry-rota: {name} gets no session on this chart: check its wishes, and others' regular times\n"
 }
 
-const all_but_tuesday = `{"days":["monday","wednesday","thursday","friday","saturday","sunday"]}`
+pub const all_but_tuesday =
+  `{"days":["monday","wednesday","thursday","friday","saturday","sunday"]}`
 
 // Tuesday mornings are Farah's regular time, and Haddad can only take a part of Tuesdays.
 fn write_haddad_without(hours: Str) {
@@ -747,7 +625,7 @@ test "a household that gets no session is warned of" with scenarios {
   with_tool(() => {
     write_haddad_without("12:00-24:00")
     expect_warnings(run_command("in 2027 --save a"), no_session_warning("Haddad"))
-    expect_warnings(amend_until("06-30"), no_session_warning("Haddad"))
+    expect_warnings(run_command(amend_until("06-30")), no_session_warning("Haddad"))
   })
 }
 
@@ -770,10 +648,10 @@ test "a kept session counts as laundry, but a lost one doesn't" with scenarios {
     households = `{"name":"A","never":[{"dates":"2027-01-02..2027-12-31"}]},` + named("B")
     write_file("in", building_file(evenings, households))
     expect_warnings(run_command("in 2027 --save a"), "")
-    expect_warnings(amend_until("06-30"), "")
+    expect_warnings(run_command(amend_until("06-30")), "")
 
     write_file("in", building_file(evenings, households, `{"dates":"2027-01-01","reason":"Leak"}`))
-    expect_warnings(amend_until("06-30"), no_session_warning("A"))
+    expect_warnings(run_command(amend_until("06-30")), no_session_warning("A"))
   })
 }
 
@@ -785,28 +663,31 @@ test "nobody misses ordinary sessions that are all closed" with scenarios {
   })
 }
 
-fn stale_warning(name: Str, remedy: Str = "") -> Text {
+pub fn stale_warning(name: Str, remedy: Str = "") -> Text {
   "laundry-rota: {name} has a stale tally, so it comes first until it has caught up\n"
     + "laundry-rota: to start it level, {remedy}set its starts_like to a household that has stayed\n"
 }
 
-const without_farah: (Str, Str) = (`{"name": "Farah"},`, "")
-const olsson_for_farah: (Str, Str) = (`"Farah"`, `"Olsson", "starts_like": "Farah"`)
+const without_farah: (Text, Text) = (`{"name": "Farah"},`, "")
+const olsson_for_farah: (Text, Text) = (`"Farah"`, `"Olsson", "starts_like": "Farah"`)
 
 test "whoever takes a flat that stood empty is warned of, and the advice works" with scenarios {
   with_sample(() => {
     write_sample([without_farah])
-    expect_warnings(amend_until("02-28"), "")
+    expect_warnings(run_command(amend_until("02-28")), "")
     if each(true, false) {
       write_sample([olsson_for_farah])
-      expect_warnings(amend_until("08-31"), stale_warning("Olsson"))
+      expect_warnings(run_command(amend_until("08-31")), stale_warning("Olsson"))
     } else {
       write_sample([(`"Farah"`, each(`"Farah"`, `"Farah", "starts_like": "Haddad"`))])
-      expect_warnings(amend_until("08-31"), stale_warning("Farah", "give it a new name, and "))
+      expect_warnings(
+        run_command(amend_until("08-31")),
+        stale_warning("Farah", "give it a new name, and "),
+      )
     }
 
     write_sample([(`"Farah"`, `"Olsson", "starts_like": "Haddad"`)])
-    expect_warnings(amend_until("08-31"), "")
+    expect_warnings(run_command(amend_until("08-31")), "")
   })
 }
 
@@ -833,16 +714,16 @@ test "a tally goes stale 28 days after its last session, had or lost" with scena
     closures = each("", `{"dates":"2027-01-01","reason":"Leak"}`)
     _ = run_command("in 2027 --save a")
     write_file("in", building_file(evenings, named("BC"), closures))
-    expect_warnings(amend_until("01-01"), "")
+    expect_warnings(run_command(amend_until("01-01")), "")
 
     households = named("ABC") + `,{"name":"D","starts_like":"A"}`
     write_file("in", building_file(evenings, households, closures))
     expect_warnings(run_command("in 2027 --amend a --keep-until 2027-01-28"), "")
     expect_warnings(
-      amend_until("01-29"),
+      run_command(amend_until("01-29")),
       stale_warning("A", "give it a new name, and ") + stale_warning("D"),
     )
-    expect_warnings(amend_until("06-30"), "")
+    expect_warnings(run_command(amend_until("06-30")), "")
   })
 }
 
@@ -901,59 +782,5 @@ test "a chart with two spellings can be carried, but not amended" with scenarios
     expect_amendment_refused(
       `a: this chart has two spellings of "Yılmaz", so it can be carried but not amended`
     )
-  })
-}
-
-fn write_small(name: Str, households: [Str], closures: Str = "") {
-  file = building_file(
-    `{"hours":"07:00-12:00"},`
-      + `{"hours":"17:00-22:00","days":["monday","wednesday","friday"],"popular":true}`,
-    `{"name":"Berg"},` + households.join(","),
-    closures,
-  )
-  write_file("in", file.replace("Linden", name))
-}
-
-test "a year with another building's run, an empty flat, a late leak and retyped names"
-    with scenarios {
-  with_tool(() => {
-    (chen, olsson) = (`{"name":"Chen"}`, `{"name":"Olsson","starts_like":"Farah"}`)
-    capitals = `{"name":"YILMAZ"},{"name":"ÇELİK"}`
-    write_small("Brf Linden", [chen, `{"name":"Farah"}`, capitals])
-    expect_chart("in 2027 --save a", "e4288ea5478434e2")
-
-    write_small("Brf Eken", [chen, `{"name":"Dahl"}`])
-    expect run_command("in 2027 --save a") == refusal(
-      `won't replace a, which was saved for "Brf Linden": save "Brf Eken" to another file`
-    )
-
-    write_small("Brf Linden", [chen, capitals])
-    expect_chart("in 2027 --amend a --keep-until 2027-02-28 --save a", "41b2f53ee2ffb20c")
-
-    write_small("Brf Linden", [olsson, capitals])
-    moved_in = amend_until("08-31")
-    expect moved_in.stderr == stale_warning("Olsson") and digest(moved_in) == "19e80579c90fdbb3"
-
-    leak = `{"dates":"2027-06-09","reason":"Leak"}`
-    write_small("Brf Linden", [olsson, capitals], leak)
-    expect amend_until("06-30") == refusal(
-      "a: an earlier amendment took out Chen, which still has sessions: "
-        + "keep until 2027-08-31 or later"
-    )
-
-    write_small("BRF LINDEN", [olsson, `{"name":"YILMAZ"},{"name":"Çelik"}`], leak)
-    expect_chart("in 2027 --amend a --keep-until 2027-09-30 --save a", "b6263eb3e985941a")
-
-    write_small("Brf Almen", [olsson, `{"name":"Yılmaz"},{"name":"Çelik"}`])
-    renamed = run_command("in 2028 --carry a")
-    expect_warnings(renamed, other_building_warning("BRF LINDEN", "Brf Almen"))
-    expect digest(renamed) == "ed3f872cf222e451"
-
-    farah = `{"name":"Farah",` + tuesday_mornings + "}"
-    haddad = `{"name":"Haddad","never":[` + all_but_tuesday + "]}"
-    write_small("Brf Linden", [farah, haddad])
-    crowded_out = run_command("in 2027")
-    expect_warnings(crowded_out, no_session_warning("Haddad"))
-    expect digest(crowded_out) == "74883bf5b940264b"
   })
 }

@@ -23,9 +23,16 @@ pub const tuesday_leak = `{"dates":"2027-01-05","reason":"Leak"}`
 
 pub fn with_evenings(had: Size) -> Tally { Tally { popular: Count { had } } }
 
-// Each argument is the inside of a JSON list.
-pub fn building_file(sessions: Str, households: Str, closures: Str = "") -> Text {
-  `{"name":"Linden","sessions":[`
+// Each argument but the name is the inside of a JSON list.
+pub fn building_file(
+  sessions: Str,
+  households: Str,
+  closures: Str = "",
+  name: Str = "Linden",
+) -> Text {
+  `{"name":"`
+    + name
+    + `","sessions":[`
     + sessions
     + `],"households":[`
     + households
