@@ -1,10 +1,12 @@
-// The owner's cases, run through the command. Each is known by its line in examples.jsonl.
+// The owner's cases, run through the command. Each is known by its line in examples.jsonl. An
+// open ticket's cases are in ticket.jsonl, and are numbered here as if they came after those.
 import codec
 import sha256
-import server/scenarios { CommandResult, run_command }
+import server/scenarios { CommandResult, read_file, run_command, write_file }
 import ./main {
-  all_but_tuesday, amend_until, expect_warnings, no_session_warning, old_tally_warning,
-  other_building_warning, refusal, stale_warning, tuesday_mornings, with_tool, write_building,
+  all_but_tuesday, amend_until, expect_warnings, no_ordinary_session_warning, no_session_warning,
+  old_tally_warning, other_building_warning, refusal, stale_warning, tuesday_mornings, with_tool,
+  write_building,
 }
 import ./samples { building_file }
 
@@ -28,6 +30,11 @@ table digest_of(line: Int) -> Str? {
   30   => "b6263eb3e985941a"
   31   => "ed3f872cf222e451"
   32   => "74883bf5b940264b"
+  33   => "3628867cb4f2b6b4"
+  37   => "70abf72a0401730d"
+  38   => "fa82aa9c4c0653a4"
+  39   => "f4757476aae21d02"
+  40   => "839428d19382e1ad"
   else => none
 }
 
@@ -196,5 +203,68 @@ test "cases 25 to 32: another building's run, an empty flat, a late leak and ret
       give("Farah", tuesday_mornings),
     ])
     expect_case(32, run_command("in 2027"), no_session_warning("Haddad"))
+  })
+}
+
+fn ronnen(households: Str, closures: Str = "") -> Text {
+  building_file(
+    `{"hours":"08:00-12:00","days":["tuesday","saturday"]},`
+      + `{"hours":"20:00-24:00","days":["monday","friday"],"popular":true}`,
+    households,
+    closures,
+    name: "Brf Rönnen",
+  )
+}
+
+const berg_and_chen = `{"name":"Berg","weeks":"odd"},{"name":"Chen","never":[{"days":["friday"]}]}`
+
+test "cases 33 to 38: overlapping closures, three refusals, and a household that comes back"
+    with scenarios {
+  with_tool(() => {
+    closures = `{"dates":"2027-03-05","hours":"23:59-24:00","reason":"Power cut"},`
+      + `{"dates":"2027-03-01..2027-03-13","reason":"Painting"}`
+    dahl = `{"name":"Dahl","never":[{"days":["friday"],"weeks":"even"}]}`
+    with_dahl = ronnen("{berg_and_chen},{dahl}", closures)
+    write_building(with_dahl)
+    expect_case(33, run_command("in 2027 --save a"))
+
+    saved = read_file("a")
+    expect run_command("in 2029 --carry a")
+      == refusal("a: these are the tallies of 2027, and not of 2028")
+    expect run_command("in 2027 --save in")
+      == refusal("won't replace in, which isn't the tallies of 2027")
+    expect read_file("in") == with_dahl and read_file("a") == saved
+
+    write_building(with_dahl, [("12:00", "12:30")])
+    expect run_command(amend_until("04-30"))
+      == refusal("a: the sessions' hours, days or popularity differ from the saved chart's")
+    expect read_file("in") == with_dahl.replace("12:00", "12:30") and read_file("a") == saved
+
+    write_building(ronnen(berg_and_chen, closures))
+    expect_case(37, run_command(amend_until("04-30")))
+
+    write_building(with_dahl, [give("Dahl", `"starts_like":"Chen"`)])
+    warning = stale_warning("Dahl", "give it a new name, and ")
+    expect_case(38, run_command("in 2027 --amend a --keep-until 2027-09-30"), warning)
+  })
+}
+
+test "case 39: a regular time takes all of a neighbor's ordinary sessions" with scenarios {
+  with_tool(() => {
+    write_building(ronnen(berg_and_chen), [give("Chen", `"regular":[{"hours":"08:00-12:00"}]`)])
+    expect_case(39, run_command("in 2027"), no_ordinary_session_warning("Berg"))
+  })
+}
+
+test "case 40: an older file has one spelling as absent, and another as listed" with scenarios {
+  with_tool(() => {
+    write_file(
+      "a",
+      `{"year":2027,"tallies":{"YILMAZ":{"popular":{"had":3},"ordinary":{"had":4}},`
+        + `"Yılmaz":{"popular":{"had":40,"lost":1},"ordinary":{"had":41}},`
+        + `"Berg":{"popular":{"had":39},"ordinary":{"had":42}}},"absent":["YILMAZ"]}`,
+    )
+    write_building(ronnen(`{"name":"Berg"},{"name":"YILMAZ","starts_like":"Berg"}`))
+    expect_case(40, run_command("in 2028 --carry a"))
   })
 }

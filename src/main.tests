@@ -612,6 +612,10 @@ pub fn no_session_warning(name: Str) -> Text {
   "laundry-rota: {name} gets no session on this chart: check its wishes, and others' regular times\n"
 }
 
+pub fn no_ordinary_session_warning(name: Str) -> Text {
+  "laundry-rota: {name} gets no ordinary session on this chart, though its wishes allow one\n"
+}
+
 pub const all_but_tuesday =
   `{"days":["monday","wednesday","thursday","friday","saturday","sunday"]}`
 
@@ -633,10 +637,7 @@ test "a household that only gets popular sessions is warned of, if it could take
     with scenarios {
   with_tool(() => {
     write_haddad_without("12:00-17:00")
-    expect_warnings(
-      run_command("in 2027"),
-      "laundry-rota: Haddad gets no ordinary session on this chart, though its wishes allow one\n",
-    )
+    expect_warnings(run_command("in 2027"), no_ordinary_session_warning("Haddad"))
 
     write_haddad_without("00:00-17:00")
     expect_warnings(run_command("in 2027"), "")
