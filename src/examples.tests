@@ -3,11 +3,12 @@
 import codec
 import sha256
 import server/scenarios { CommandResult, read_file, run_command, write_file }
-import ./main {
+import ./command {
   all_but_tuesday, amend_until, expect_warnings, no_ordinary_session_warning, no_session_warning,
-  old_tally_warning, other_building_warning, refusal, stale_warning, tuesday_mornings, with_tool,
+  old_tally_warning, other_building_warning, refusal, stale_warning, tuesday_mornings,
   write_building,
 }
+import ./main { with_tool }
 import ./samples { building_file }
 
 // A digest stands for a case's whole output. It's the start of that text's SHA-256.

@@ -1,8 +1,12 @@
-import server/scenarios {
-  CommandResult, check_all_or_nothing, check_concurrent, read_file, run_command, write_file,
+import server/scenarios { CommandResult, read_file, run_command, write_file }
+import ./command {
+  after_a_year_away, all_but_tuesday, amend_until, expect_amendment_refused, expect_warnings,
+  no_ordinary_session_warning, no_session_warning, old_tally_warning, refusal, stale_warning,
+  tuesday_mornings, with_sample, write_sample,
 }
 import ./samples { building_file, evenings, named }
 
+// Only this file can name main, so the other tests of the command import this from here.
 pub fn with_tool(scene: fn()) {
   scenarios.run(
     main,
@@ -10,10 +14,6 @@ pub fn with_tool(scene: fn()) {
     files: [("in", building_file(evenings, named("ABC")))],
     scene,
   )
-}
-
-pub fn refusal(message: Str) -> CommandResult {
-  CommandResult { exit_code: 1, stderr: "laundry-rota: {message}\n" }
 }
 
 test "the command prints twelve months and then the tallies" with scenarios {
@@ -72,89 +72,6 @@ test "tallies that are missing or of the wrong year are refused" with scenarios 
   })
 }
 
-test "saving only replaces the same year's tallies" with scenarios {
-  with_tool(() => {
-    first = run_command("in 2027 --save a")
-    before = (read_file("in"), read_file("a"))
-    expect run_command("in 2028 --carry a --save a")
-      == refusal("won't replace a, which isn't the tallies of 2028")
-    expect run_command("in 2028 --save in")
-      == refusal("won't replace in, which isn't the tallies of 2028")
-    expect run_command("in 2027 --save a") == first
-    expect (read_file("in"), read_file("a")) == before
-  })
-}
-
-test "a run that forgets --carry doesn't replace tallies that were carried" with scenarios {
-  with_tool(() => {
-    _ = run_command("in 2027 --save a")
-    write_file("in", building_file(evenings, named("BC")))
-    carried = run_command("in 2028 --carry a --save b")
-    expect carried.stdout.contains("B             122        183    305 ")
-
-    before = read_file("b")
-    expect run_command("in 2028 --save b") == refusal(
-      "won't replace b, which was dealt with --carry: "
-        + "give --carry, or remove the file to start afresh"
-    )
-    expect read_file("b") == before
-  })
-}
-
-// The last was saved by a version that didn't record how it was dealt.
-type Existing = dealt_afresh | carried | carried_from_nobody | carried_over_afresh | unrecorded
-
-test "a year's tallies are replaced unless they were carried and the new ones aren't"
-    with scenarios {
-  with_tool(() => {
-    write_file("a", `{"year":2027,"tallies":{"A":{"popular":{"had":9}}}}`)
-    write_file("nobody", `{"year":2027,"tallies":{}}`)
-    existing = each(Existing.all)
-    match existing {
-      :dealt_afresh => _ = run_command("in 2028 --save b")
-      :carried => _ = run_command("in 2028 --carry a --save b")
-      :carried_from_nobody => _ = run_command("in 2028 --carry nobody --save b")
-      :carried_over_afresh => {
-        _ = run_command("in 2028 --save b")
-        _ = run_command("in 2028 --carry a --save b")
-      }
-      :unrecorded => write_file("b", `{"year":2028,"tallies":{"A":{"popular":{"had":305}}}}`)
-    }
-
-    // This is a correction, so that what it saves differs from what's there.
-    write_file("in", building_file(evenings, named("AB")))
-    command = each("in 2028", "in 2028 --carry a")
-    before = read_file("b")
-    result = run_command("{command} --save b")
-    if command.contains("--carry") or existing is :dealt_afresh | :unrecorded {
-      expect result == run_command("{command} --save new") and result.exit_code == 0
-      expect read_file("b") == read_file("new") and read_file("b") != before
-    } else {
-      expect result.exit_code == 1 and result.stdout == "" and read_file("b") == before
-    }
-  })
-}
-
-test "a run that forgets --carry can't slip past one that's saving" with scenarios {
-  with_tool(() => {
-    _ = run_command("in 2027 --save a")
-    check_concurrent("in 2028 --save b", "in 2028 --carry a --save b")
-  })
-}
-
-test "whatever fails, the saved tallies are the old ones or the new ones" with scenarios {
-  with_tool(() => {
-    write_file("a", `{"year":2027,"tallies":{}}`)
-    check_all_or_nothing("in 2027 --save a")
-  })
-}
-
-test "two commands at once act as if one ran after the other" with scenarios {
-  with_tool(
-    () => check_concurrent("in 2027 --save a", each("in 2028 --save a", "in 2028 --carry a"))
-  )
-}
-
 test "a newcomer starts from zero with a warning, unless it starts like a neighbor" with scenarios {
   with_tool(() => {
     _ = run_command("in 2027 --save a")
@@ -171,21 +88,6 @@ test "a newcomer starts from zero with a warning, unless it starts like a neighb
     expect run_command("in 2028 --carry a")
       == refusal("a: there's no tally of E for D to start like")
   })
-}
-
-// A is there in 2027 and gone in 2028. The file b then has A at 122, B at 305 and C at 304.
-fn after_a_year_away(scene: fn()) {
-  with_tool(() => {
-    _ = run_command("in 2027 --save a")
-    write_file("in", building_file(evenings, named("BC")))
-    expect run_command("in 2028 --carry a --save b").stderr == ""
-    scene()
-  })
-}
-
-pub fn old_tally_warning(name: Str) -> Text {
-  "laundry-rota: {name} opens with the old tally of a household that wasn't here last year\n"
-    + "laundry-rota: to start it level, set its starts_like to a household that was\n"
 }
 
 test "a household that comes back opens with its old tally, and a warning" with scenarios {
@@ -248,72 +150,12 @@ test "a household keeps its tally when its name is typed another way" with scena
   })
 }
 
-// A caretaker keeps this file for a year, so a later version has to go on from it as it stands.
-test "a saved file keeps its format, down to the names of the weekly times" with scenarios {
-  with_tool(() => {
-    mondays = `{"hours":"17:00-21:00","days":["monday"],"popular":true}`
-    write_file("in", building_file(mondays, named("A"), `{"dates":"2028-12-25","reason":"Leak"}`))
-    write_file(
-      "a",
-      `{"year":2027,"tallies":{"A":{"popular":{"had":10,"lost":3,"made_up":1},`
-        + `"ordinary":{"had":5,"lost":1,"made_up":0},"latest":"2027-12-27",`
-        + `"by_time":{"monday 17:00-21:00":10}}}}`,
-    )
-    expect run_command("in 2028 --carry a --save b").exit_code == 0
-    saved = read_file("b") else panic("it was saved")
-    (tallies, chart) = saved.cut_text(`,"door":`)
-    expect tallies
-      == `{"year":2028,"building":"Linden","is_carried":true,`
-        + `"tallies":{"A":{"popular":{"had":61,"lost":4,"made_up":3},`
-        + `"ordinary":{"had":5,"lost":1,"made_up":0},"latest":"2028-12-18",`
-        + `"by_time":{"monday 17:00-21:00":61},`
-        + `"missed":{"latest":"2028-12-25","by_time":{"monday 17:00-21:00":1}}}},"absent":[]`
-
-    opening = `{"popular":{"had":10,"lost":3,"made_up":1},`
-      + `"ordinary":{"had":5,"lost":1,"made_up":0},"latest":"2027-12-27",`
-      + `"by_time":{"monday 17:00-21:00":10}}`
-    turns = List.filled_by(52, week => {
-      outcome = if week < 2 { "made_up" } else if week < 51 { "given" } else { "lost" }
-      date = samples.day_at("2028-01-03").date.plus_days(7 * week) else panic("that's in 2028")
-      `{"date":"`
-        + "{date}"
-        + `","start":1020,"end":1260,"is_popular":true,"outcome":{"`
-        + outcome
-        + `":0}}`
-    })
-
-    expect chart
-      == `{"carried":{"tallies":{"A":`
-        + opening
-        + `},"absent":[]},`
-        + `"members":[{"name":"A","opening":`
-        + opening
-        + `,"is_added":false}],`
-        + `"turns":[`
-        + turns.join(",")
-        + `],"is_amended":false}}`
-  })
-}
-
-test "saving replaces an empty file" with scenarios {
-  with_tool(() => {
-    write_file("a", "")
-    expect run_command("in 2027 --save a").exit_code == 0
-    expect run_command("in 2028 --carry a").stdout.contains("C             121        122    243 ")
-  })
-}
-
 test "without --carry everybody starts from zero, even with starts_like" with scenarios {
   with_tool(() => {
     plain = run_command("in 2027")
     write_file("in", building_file(evenings, named("AB") + `,{"name":"C","starts_like":"Gone"}`))
     expect plain.exit_code == 0 and run_command("in 2027") == plain
   })
-}
-
-// The command that amends the file a, through a day of 2027 such as 03-31.
-pub fn amend_until(day: Str, save_to: Str = "a") -> Text {
-  "in 2027 --amend a --keep-until 2027-{day} --save {save_to}"
 }
 
 test "amending with an unchanged building file only adds a line under the title" with scenarios {
@@ -349,12 +191,6 @@ test "the options for amending go together, without --carry, and with a day of t
     result = run_command("in 2027 {options} --save b")
     expect result.exit_code == 2 and result.stdout == "" and read_file("b") is none
   })
-}
-
-fn expect_amendment_refused(message: Str) {
-  before = read_file("a")
-  expect run_command(amend_until("03-31")) == refusal(message)
-  expect read_file("a") == before
 }
 
 test "only a whole chart of the same year can be amended" with scenarios {
@@ -416,56 +252,6 @@ test "an amendment warns of an old tally, unless the household starts like one o
   })
 }
 
-test "only an amendment replaces an amended file" with scenarios {
-  with_tool(() => {
-    _ = run_command("in 2026 --save last")
-    _ = run_command("in 2027 {each("", "--carry last ")}--save a")
-    expect run_command(amend_until("03-31")).exit_code == 0
-    before = read_file("a")
-    expect run_command("in 2027 {each("", "--carry last ")}--save a") == refusal(
-      "won't replace a, which has been amended: give --amend, or remove the file to start afresh"
-    )
-    expect read_file("a") == before
-    expect run_command("in 2028 --carry a").exit_code == 0
-  })
-}
-
-test "an amendment counts as carried if its file did" with scenarios {
-  with_tool(() => {
-    _ = run_command("in 2026 --save last")
-    _ = run_command("in 2027 --save a")
-    _ = run_command("in 2027 --carry last --save b")
-    expect run_command("in 2027 --amend b --keep-until 2027-03-31 --save b").exit_code == 0
-    before = read_file("b")
-    expect run_command(amend_until("03-31", save_to: "b")) == refusal(
-      "won't replace b, which was dealt with --carry: amend that file, or remove the file to start afresh"
-    )
-    expect read_file("b") == before
-    expect run_command("in 2027 --amend b --keep-until 2027-01-31 --save a").exit_code == 0
-  })
-}
-
-test "an amendment doesn't undo what another run saves meanwhile" with scenarios {
-  with_tool(() => {
-    _ = run_command("in 2027 --save a")
-    write_file("other", building_file(evenings, named("ABD")))
-    check_concurrent(
-      amend_until("03-31"),
-      each("other 2027 --amend a --keep-until 2027-01-31 --save a", "other 2027 --save a"),
-      busy: ["changed meanwhile"],
-    )
-  })
-}
-
-test "whatever fails, an amended file is the old one or the new one" with scenarios {
-  with_tool(() => {
-    _ = run_command("in 2027 --save a")
-    check_all_or_nothing(amend_until("03-31"))
-  })
-}
-
-pub const tuesday_mornings = `"regular":[{"days":["tuesday"],"hours":"07:00-12:00"}]`
-
 test "after a day's absence, starts_like replaces a tally with what it was owed" with scenarios {
   with_tool(() => {
     leak = `{"dates":"2027-12-30","reason":"Leak"}`
@@ -480,35 +266,6 @@ test "after a day's absence, starts_like replaces a tally with what it was owed"
     expect back.stderr == "" and not back.stdout.contains("A * +")
     expect back.stdout.count("A             122 ") == 1
   })
-}
-
-const sample: [u8] = embed "../example/linden.json"
-
-// Writes the building file, with each pair's first text replaced by its second.
-pub fn write_building(original: Str, changes: [(Text, Text)] = []) {
-  var file = Text(original)
-  for (before, after) in changes {
-    expect file.count(before) == 1
-    file = file.replace(before, after)
-  }
-
-  write_file("in", file)
-}
-
-fn write_sample(changes: [(Text, Text)]) { write_building(sample.utf8_lossy(), changes) }
-
-// The file a has the sample's 2027.
-fn with_sample(scene: fn()) {
-  with_tool(() => {
-    write_sample([])
-    expect_warnings(run_command("in 2027 --save a"), "")
-    scene()
-  })
-}
-
-pub fn expect_warnings(result: CommandResult, warnings: Str) {
-  expect result.stderr == warnings
-  expect result.exit_code == 0 and result.stdout.starts_with("Laundry rota for ")
 }
 
 const olsson_for_chen: (Text, Text) = (`"Chen", "weeks": "even"`, `"Olsson", "starts_like": "Chen"`)
@@ -544,80 +301,6 @@ test "a move is brought forward by listing the household again, and then removin
     expect direct.exit_code == 0 and run_command(amend_until("06-30")) == direct
   })
 }
-
-const as_eken: (Text, Text) = ("Brf Linden", "Brf Eken")
-
-pub fn other_building_warning(saved: Str, own: Str) -> Text {
-  "laundry-rota: a was saved for \"{saved}\", and this is \"{own}\": check that it's the right file\n"
-}
-
-test "another building's year doesn't replace my tallies" with scenarios {
-  with_sample(() => {
-    before = read_file("a")
-    write_sample([as_eken])
-    result = run_command("in 2027 --save a")
-    expect result.exit_code == 1 and read_file("a") == before
-    expect result == refusal(
-      `won't replace a, which was saved for "Brf Linden": save "Brf Eken" to another file`
-    )
-  })
-}
-
-test "a renamed building is warned, and can go on in a new file" with scenarios {
-  with_sample(() => {
-    write_sample([as_eken])
-    warning = other_building_warning("Brf Linden", "Brf Eken")
-    expect_warnings(run_command("in 2028 --carry a --save b"), warning)
-    expect_warnings(run_command("in 2029 --carry b"), "")
-    expect_warnings(run_command(amend_until("03-31", save_to: "c")), warning)
-    expect_warnings(run_command("in 2028 --carry c"), "")
-  })
-}
-
-test "any run replaces a file under the same name or none, and no other" with scenarios {
-  with_tool(() => {
-    _ = run_command("in 2026 --save last")
-    _ = run_command("in 2027 --save own")
-    saved = read_file("own") else panic("it was saved")
-    owner = each(`"building":"Eken",`, `"building":"Lindén",`, `"building":" LINDEN",`, "")
-    write_file("a", saved.replace(`"building":"Linden",`, owner))
-
-    before = read_file("a")
-    result = run_command(
-      each(
-        "in 2027 --save a",
-        "in 2027 --carry last --save a",
-        amend_until("03-31"),
-        "in 2027 --amend own --keep-until 2027-03-31 --save a",
-      )
-    )
-    if owner == "" or owner.contains("LINDEN") {
-      expect_warnings(result, "")
-      expect read_file("a") is some(after) and after.contains(`"building":"Linden",`)
-    } else {
-      expect result.exit_code == 1 and result.stdout == "" and read_file("a") == before
-      expect result.stderr.ends_with(": save Linden to another file\n")
-    }
-  })
-}
-
-test "of two buildings that save to one new file at once, the second is refused" with scenarios {
-  with_tool(() => {
-    write_file("other", building_file(evenings, named("ABC")).replace("Linden", "Eken"))
-    check_concurrent("in 2027 --save a", "other 2027 --save a")
-  })
-}
-
-pub fn no_session_warning(name: Str) -> Text {
-  "laundry-rota: {name} gets no session on this chart: check its wishes, and others' regular times\n"
-}
-
-pub fn no_ordinary_session_warning(name: Str) -> Text {
-  "laundry-rota: {name} gets no ordinary session on this chart, though its wishes allow one\n"
-}
-
-pub const all_but_tuesday =
-  `{"days":["monday","wednesday","thursday","friday","saturday","sunday"]}`
 
 // Tuesday mornings are Farah's regular time, and Haddad can only take a part of Tuesdays.
 fn write_haddad_without(hours: Str) {
@@ -662,11 +345,6 @@ test "nobody misses ordinary sessions that are all closed" with scenarios {
     write_file("in", building_file(`{"hours":"07:00-10:00"},` + evenings, named("AB"), closure))
     expect_warnings(run_command("in 2027"), "")
   })
-}
-
-pub fn stale_warning(name: Str, remedy: Str = "") -> Text {
-  "laundry-rota: {name} has a stale tally, so it comes first until it has caught up\n"
-    + "laundry-rota: to start it level, {remedy}set its starts_like to a household that has stayed\n"
 }
 
 const without_farah: (Text, Text) = (`{"name": "Farah"},`, "")
