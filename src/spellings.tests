@@ -1,0 +1,49 @@
+import server/scenarios { read_file, run_command, write_file }
+import ./command { after_a_year_away, expect_amendment_refused, expect_warnings }
+import ./main { with_tool }
+import ./samples { building_file, evenings, named }
+
+// Makes the file what an earlier version saved, with A and B as two spellings of one name.
+fn respell_as_yilmaz(file: Str) {
+  saved = read_file(file) else panic("it was saved")
+  write_file(
+    file,
+    saved.replace(`"building":"Linden",`, "").replace(`"A"`, `"YILMAZ"`).replace(`"B"`, `"Yılmaz"`),
+  )
+}
+
+fn write_yilmaz(spelling: Str) {
+  households = `{"name":"` + spelling + `","starts_like":"C"},` + named("C")
+  write_file("in", building_file(evenings, households))
+}
+
+test "of two saved spellings, the one that was listed keeps its tally, carried or amended"
+    with scenarios {
+  after_a_year_away(() => {
+    respell_as_yilmaz("b")
+    spelling = each("Yılmaz", "YILMAZ", "Yilmaz")
+    write_yilmaz(spelling)
+    if each(false, true) {
+      for _ in 0..2 {
+        expect_warnings(run_command("in 2028 --amend b --keep-until 2028-06-30 --save b"), "")
+      }
+    }
+
+    next = run_command("in 2029 --carry b --save c")
+    expect_warnings(next, "")
+    expect next.stdout.contains("{spelling}        305 ")
+    expect_warnings(run_command("in 2029 --amend c --keep-until 2029-06-30"), "")
+  })
+}
+
+test "a chart with two spellings can be carried, but not amended" with scenarios {
+  with_tool(() => {
+    _ = run_command("in 2027 --save a")
+    respell_as_yilmaz("a")
+    write_yilmaz("Yılmaz")
+    expect_warnings(run_command("in 2028 --carry a"), "")
+    expect_amendment_refused(
+      `a: this chart has two spellings of "Yılmaz", so it can be carried but not amended`
+    )
+  })
+}
