@@ -1,8 +1,9 @@
 // Amends a saved chart: keeps it through a date, and deals the rest for today's households.
 import time
-import ./building { Household, Label, name_key }
+import ./building { Household, Label }
 import ./door { Door, Member, Plan }
 import ./ledger { Carried }
+import ./naming { is_same_name, name_key }
 import ./rota { Entry, Outcome, Tally }
 import ./times { Hours }
 import ./timetable { Session }
@@ -45,7 +46,7 @@ pub fn amend(
   sessions: [Session],
   households: [Household],
 ) -> Amended {
-  proved require door.have_different_names(saved.members), building.have_different_keys(households)
+  proved require door.have_different_names(saved.members), building.have_different_names(households)
   proved require timetable.are_in_order(sessions)
   claim if succeeds {
     result.plan.is_amended and identical(result.plan.carried, saved.carried)
@@ -167,7 +168,7 @@ type Roster { saved: read Door, until: time.Date, keys: List<Text?>, standing: L
 fn Roster.find(self, name: Str) -> Size? { @keys.find(name_key(name)) }
 
 fn Roster.members_for(self, households: [Household]) -> List<Member> {
-  proved require building.have_different_keys(households)
+  proved require building.have_different_names(households)
   claim if succeeds { are_seated(result, households, @saved, @until) }
   claim if succeeds { door.have_different_names(result) }
 
@@ -313,14 +314,13 @@ spec fn is_on_chart(who: Int, saved: Door, until: time.Date) -> Bool {
 }
 
 spec fn has_left(who: Int, households: [Household], saved: Door, until: time.Date) -> Bool {
-  is_on_chart(who, saved, until) and every household in households {
-    not ledger.is_same_name(household.name, saved.members[who].name)
-  }
+  is_on_chart(who, saved, until)
+    and every household in households { not is_same_name(household.name, saved.members[who].name) }
 }
 
 spec fn has_name_on_chart(name: Str, saved: Door, until: time.Date) -> Bool {
   any who, member in saved.members {
-    is_on_chart(who, saved, until) and ledger.is_same_name(member.name, name)
+    is_on_chart(who, saved, until) and is_same_name(member.name, name)
   }
 }
 
@@ -346,7 +346,7 @@ pub spec fn gets_old_tally(household: Household, saved: Door, until: time.Date) 
 
 spec fn has_recent_session(name: Str, saved: Door, until: time.Date) -> Bool {
   any who, member in saved.members {
-    ledger.is_same_name(member.name, name) and any turn in saved.turns {
+    is_same_name(member.name, name) and any turn in saved.turns {
       turn.outcome.named() == who
         and turn.date <= until
         and turn.date.day_number() >= until.day_number() - 27
@@ -381,7 +381,7 @@ spec fn goes_on_from(household: Household, saved: Door, until: time.Date) -> Lab
 spec fn is_member_for(member: Member, household: Household, saved: Door, until: time.Date) -> Bool {
   member.name == household.name
     and (every who, before in saved.members {
-      if is_on_chart(who, saved, until) and ledger.is_same_name(before.name, household.name) {
+      if is_on_chart(who, saved, until) and is_same_name(before.name, household.name) {
         identical(member.opening, before.opening) and member.is_added == before.is_added
       }
     })
@@ -406,8 +406,7 @@ spec fn are_seated(
     and (every who, before in saved.members {
       if is_on_chart(who, saved, until) {
         any member in members {
-          ledger.is_same_name(member.name, before.name)
-            and identical(member.opening, before.opening)
+          is_same_name(member.name, before.name) and identical(member.opening, before.opening)
         }
       }
     })
@@ -428,7 +427,7 @@ spec fn have_same_name(
   other.named() is some(now)
     and who < members.size
     and now < others.size
-    and ledger.is_same_name(members[who].name, others[now].name)
+    and is_same_name(members[who].name, others[now].name)
 }
 
 // Through `until`, each session has the name that it had, and that household loses it exactly when
@@ -451,7 +450,7 @@ spec fn keeps_every_turn(plan: Plan, saved: Door, until: time.Date) -> Bool {
 
 spec fn is_still_out(name: Str, closed: Carried, households: [Household]) -> Bool {
   ledger.is_old(name, closed)
-    and every household in households { not ledger.is_same_name(household.name, name) }
+    and every household in households { not is_same_name(household.name, name) }
 }
 
 // Whatever the date is, a household that was taken out keeps all its sessions unless it's listed.

@@ -3,6 +3,7 @@ import format
 import json { Json }
 import unicode
 import ./almanac { Day, Weekday }
+import ./naming
 import ./times { Hours, Weekdays, Weeks, When }
 
 // Text that goes on the chart.
@@ -10,18 +11,6 @@ pub type Label = Text where is_label(it), "must be one line of text that isn't b
 
 fn is_label(text: Str) -> Bool {
   not unicode.trim(text).is_empty() and not text.chars.any(char => char.is_unsafe_to_print())
-}
-
-// Two names are the same if their keys are. Turkish pairs I with ı and İ with i, and a name doesn't
-// say which language it's in, so all four count as one letter.
-pub fn name_key(name: Str) -> Text {
-  dotted = "i\u{307}"  // This is Unicode's lower case of İ.
-  key = unicode.name_key(name)
-  if not key.contains("ı") and not key.contains(dotted) { return key }
-
-  var plain = key.replace("ı", "i")
-  while plain.contains(dotted) { plain = plain.replace(dotted, "i") }
-  unicode.name_key(plain)  // An accent that follows may now join the i.
 }
 
 // A session that comes back every week.
@@ -51,6 +40,10 @@ data File {
 pub Slot is Json { is_popular as "popular" }
 pub Closure is Json
 File is Json
+
+pub fn names_of(households: [Household]) -> List<Text> {
+  households.map(household => "{household.name}")
+}
 
 pub fn Household.accepts(self, day: Day, hours: Hours) -> Bool {
   claim result == @can_take(day, hours)
@@ -90,7 +83,6 @@ pub type Building {
   claim are_apart(@slots)
   claim are_in_dealing_order(@slots)
   claim have_different_names(@households)
-  claim have_different_keys(@households)
 
 pub spec fn are_apart(slots: [Slot]) -> Bool {
   every later in 0..slots.size {
@@ -113,9 +105,7 @@ pub spec fn are_in_dealing_order(slots: [Slot]) -> Bool {
 }
 
 pub spec fn have_different_names(households: [Household]) -> Bool {
-  every later in 0..households.size {
-    every earlier in 0..later { households[earlier].name != households[later].name }
-  }
+  naming.are_different(names_of(households))
 }
 
 // Returns a day on which the two would need the room at the same time.
@@ -148,7 +138,7 @@ pub fn read(source: [u8]) -> Building {
   if households.is_empty() { fail Mistake.no_households }
   slots = sessions.sorted_by(slot => (not slot.is_popular, slot.hours.start))
   check_slots(slots)
-  check_names(households)
+  if naming.first_repeat(names_of(households)) is some(repeat) { fail Mistake.same_name(repeat) }
   Building { name, slots, closures, households }
 }
 
@@ -164,15 +154,7 @@ spec fn is_valid(file: File) -> Bool {
   file.sessions.size > 0
     and file.households.size > 0
     and are_apart(file.sessions)
-    and have_different_keys(file.households)
-}
-
-pub spec fn have_different_keys(households: [Household]) -> Bool {
-  every later in 0..households.size {
-    every earlier in 0..later {
-      name_key(households[earlier].name) != name_key(households[later].name)
-    }
-  }
+    and have_different_names(file.households)
 }
 
 fn check_slots(slots: [Slot]) {
@@ -184,20 +166,5 @@ fn check_slots(slots: [Slot]) {
         fail Mistake.overlap(day, earlier.hours, later.hours)
       }
     }
-  }
-}
-
-// Names that differ only in case, or in spaces at the ends, would look like one on the door.
-pub fn check_names(households: [Household]) {
-  claim if succeeds { have_different_names(households) }
-  claim succeeds == have_different_keys(households)
-
-  var seen = Set<Text>()
-  for at, household in households {
-    invariant every key in seen {
-      any earlier in 0..at { name_key(households[earlier].name) == key }
-    }
-
-    if not seen.add(name_key(household.name)) { fail Mistake.same_name(household.name) }
   }
 }

@@ -4,6 +4,7 @@ import time
 import ./almanac { Day, Weekday, Year }
 import ./building { Household, Label }
 import ./ledger { Carried, Ledger }
+import ./naming { is_same_name }
 import ./rota { Entry, Outcome, Rota, Tally }
 import ./times { Hours, Minute }
 import ./timetable { Session }
@@ -17,9 +18,10 @@ pub data Member {
 
 pub fn openings(members: [Member]) -> List<Tally> { members.map(member => member.opening) }
 
-// A ledger only goes by the names.
-fn as_households(members: [Member]) -> List<Household> {
-  members.map(member => Household { name: member.name })
+fn names_of(members: [Member]) -> List<Text> { members.map(member => "{member.name}") }
+
+pub spec fn have_different_names(members: [Member]) -> Bool {
+  naming.are_different(names_of(members))
 }
 
 // A dealt year. `carried` is none if it was dealt without --carry. The members are the listed
@@ -31,7 +33,7 @@ pub spec fn Plan.lists(self, households: [Household]) -> Bool {
     and every who, household in households { @members[who].name == household.name }
 }
 
-pub fn Plan.names(self) -> List<Text> { @members.map(member => "{member.name}") }
+pub fn Plan.names(self) -> List<Text> { names_of(@members) }
 
 // A session as it's saved. Its closure is left out, since that comes from the building file.
 pub data Turn { date: time.Date, start: Minute, end: Minute, is_popular: Bool, outcome: Outcome }
@@ -80,7 +82,7 @@ pub fn Plan.to_ledger(self, year: Year, building_name: Label, households: [House
 
   // Those that left in earlier years keep theirs.
   claim every name: Text {
-    (any member in @members { ledger.is_same_name(member.name, name) })
+    (any member in @members { is_same_name(member.name, name) })
       or identical(result.tallies.get(name), (@carried else Carried {}).tallies.get(name))
   }
 
@@ -104,7 +106,7 @@ fn Plan.carried_with_leavers(self, listed: Size) -> Carried {
   proved require have_different_names(@members)
 
   carried = @carried else Carried {}
-  leavers = as_households(@members[listed..])
+  leavers = names_of(@members[listed..])
   Carried { ..carried, tallies: ledger.updated(carried.tallies, leavers, @rota.closing[listed..]) }
 }
 
@@ -140,22 +142,14 @@ pub fn chart_of(saved: Ledger) -> Door {
   claim if succeeds { have_different_names(result.members) }
 
   door = saved.door else fail Mistake.no_chart
-  building.check_names(as_households(door.members)) catch e {
+  if naming.first_repeat(names_of(door.members)) is some(name) {
     // An earlier version took YILMAZ and Yılmaz for two households, with a tally each.
-    if e is :same_name(name) and saved.tallies.has(name) { fail Mistake.two_spellings(name) }
+    if saved.tallies.has(name) { fail Mistake.two_spellings(name) }
     fail Mistake.damaged
   }
 
   if not door.is_well_formed(saved.year) or not door.adds_up_to(saved) { fail Mistake.damaged }
   door
-}
-
-pub spec fn have_different_names(members: [Member]) -> Bool {
-  every later in 0..members.size {
-    every earlier in 0..later {
-      not ledger.is_same_name(members[earlier].name, members[later].name)
-    }
-  }
 }
 
 fn Door.is_well_formed(self, year: Year) -> Bool {
@@ -171,7 +165,7 @@ fn Door.adds_up_to(self, saved: Ledger) -> Bool {
   sessions = @turns.map(turn => turn.session())
   closing = rota.keep(sessions, @turns.map(turn => turn.outcome), openings(@members)).closing
   carried = (@carried else Carried {}).tallies
-  var expected = ledger.updated(carried, as_households(@members), closing)
+  var expected = ledger.updated(carried, names_of(@members), closing)
 
   // An earlier version kept the carried tally of YILMAZ beside that of Yılmaz.
   for name, tally in carried {

@@ -1,8 +1,9 @@
 // The tallies that one year hands to the next.
 import json { Json }
 import ./almanac { Year }
-import ./building { Household, Label, name_key }
+import ./building { Household, Label }
 import ./door { Door }
+import ./naming { is_same_name, name_key }
 import ./rota { Count, Tally }
 
 // The tallies at the end of a year, by household. Those of households that have left are kept.
@@ -162,9 +163,6 @@ pub spec fn is_up_to_date(tally: Tally, carried: Carried) -> Bool {
   any name, own in carried.tallies { identical(own, tally) and not was_absent(name, carried) }
 }
 
-// Names that one building couldn't have side by side are the same name.
-pub spec fn is_same_name(a: Str, b: Str) -> Bool { name_key(a) == name_key(b) }
-
 pub spec fn has_tally(name: Str, carried: Map<Text, Tally>) -> Bool {
   any spelling, _ in carried { is_same_name(spelling, name) }
 }
@@ -279,44 +277,37 @@ pub proof fn no_old_tally_is_missed(carried: Carried, household: Household, tall
 pub fn closed(carried: Carried, households: [Household], closing: [Tally]) -> Carried {
   require closing.size == households.size
   proved require building.have_different_names(households)
-  claim identical(result.tallies, updated(carried.tallies, households, closing))
+  claim identical(result.tallies, updated(carried.tallies, building.names_of(households), closing))
   claim every name: Text {
     is_listed = any household in households { is_same_name(household.name, name) }
     is_old(name, result) == (has_tally(name, result.tallies) and not is_listed)
   }
 
-  tallies = updated(carried.tallies, households, closing)
+  tallies = updated(carried.tallies, building.names_of(households), closing)
   absent = tallies.keys().filter(name => not households.any(household => household.name == name))
   Carried { tallies, absent }
 }
 
-// Returns the carried tallies, with those of the year's households brought up to date and under
-// the year's spelling of their names.
-pub fn updated(
-  carried: Map<Text, Tally>,
-  households: [Household],
-  closing: [Tally],
-) -> Map<Text, Tally> {
-  require closing.size == households.size
-  proved require building.have_different_names(households)
-  claim every who, household in households { identical(result.get(household.name), closing[who]) }
-  claim every name: Text {
-    households.any(household => is_same_name(household.name, name))
-      or identical(result.get(name), carried.get(name))
+// Returns the carried tallies, with those of `names` brought up to date and under those spellings.
+pub fn updated(carried: Map<Text, Tally>, names: [Text], closing: [Tally]) -> Map<Text, Tally> {
+  require closing.size == names.size
+  proved require naming.are_different(names)
+  claim every who, name in names { identical(result.get(name), closing[who]) }
+  claim every other: Text {
+    names.any(name => is_same_name(name, other)) or identical(result.get(other), carried.get(other))
   }
 
   // No tally is left under another spelling, where a later year could find it.
-  claim every name: Text {
-    if result.has(name) and households.any(household => is_same_name(household.name, name)) {
-      households.any(household => household.name == name)
+  claim every spelling: Text {
+    if result.has(spelling) and names.any(name => is_same_name(name, spelling)) {
+      names.has(spelling)
     }
   }
 
-  names = households.map(household => "{household.name}")
   keys = names.map(name => name_key(name))
   var tallies = copy carried
-  tallies.retain((name, _) => names.has(name) or not keys.has(name_key(name)))
-  for who, household in households { tallies[household.name] = closing[who] }
+  tallies.retain((spelling, _) => names.has(spelling) or not keys.has(name_key(spelling)))
+  for who, name in names { tallies[name] = closing[who] }
   tallies
 }
 
@@ -335,7 +326,7 @@ pub proof fn staying_keeps_the_tally(
   next_households: [Household],
   next_me: Int,
 ) {
-  require closing.size == households.size, building.have_different_keys(households)
+  require closing.size == households.size, building.have_different_names(households)
   require 0 <= me < households.size, 0 <= next_me < next_households.size
   require is_same_name(households[me].name, next_households[next_me].name)
   claim if opening(closed(carried, households, closing), next_households) returns tallies {

@@ -8,7 +8,7 @@ test "tallies follow the name, and outlast a year away" {
   carried: Map<Text, Tally> = Map.of_pairs([("Gone", with_evenings(5)), ("Ek", with_evenings(7))])
   expect opening(carried_of(carried), households) == [with_evenings(7), with_evenings(0)]
 
-  after = updated(carried, households, [with_evenings(9), with_evenings(3)])
+  after = updated(carried, ["Ek", "New"], [with_evenings(9), with_evenings(3)])
   expect after.map((name, tally) => "{name} {tally.popular.had}").join(", ")
     == "Gone 5, Ek 9, New 3"
 }
@@ -19,7 +19,7 @@ test "of several spellings the exact one counts, or else the last, and only this
   expect opening(carried_of(carried), [Household { name: "EK" }]) == [with_evenings(7)]
   expect opening(carried_of(carried), [Household { name: "New", starts_like: "EK" }])
     == [with_evenings(7)]
-  expect updated(carried, [Household { name: "EK" }], [with_evenings(9)]).keys() == ["EK"]
+  expect updated(carried, ["EK"], [with_evenings(9)]).keys() == ["EK"]
 }
 
 test "of several spellings, one that was listed comes before one that was absent" {

@@ -11,6 +11,7 @@ import ./building { Building, Household }
 import ./chart
 import ./door { Member, Plan }
 import ./ledger { Carried, Ledger }
+import ./naming { is_same_name }
 import ./rota { Entry, Tally }
 import ./shortfall
 import ./timetable { Session }
@@ -54,9 +55,7 @@ fn read_ledger(file: cli.File, source: [u8], year: Int, house: Building) -> Ledg
     ledger.read(source, year) returns saved and identical(result, saved)
   }
 
-  claim if succeeds
-      and result.building is some(owner)
-      and not ledger.is_same_name(owner, house.name) {
+  claim if succeeds and result.building is some(owner) and not is_same_name(owner, house.name) {
     warn_of_other_building(_, owner, house.name) called
   }
 
@@ -213,7 +212,7 @@ fn save(path: Path, tallies: Ledger, original: Original?) {
       json.decode_strict<Ledger>(bytes) returns replaced
         and replaced.year == tallies.year
         and (replaced.building is not some(owner)
-          or (tallies.building is some(own) and ledger.is_same_name(owner, own)))
+          or (tallies.building is some(own) and is_same_name(owner, own)))
         and (tallies.is_carried or not replaced.is_carried)
         and (tallies.is_amended() or not replaced.is_amended())
     }

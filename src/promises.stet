@@ -6,6 +6,7 @@ import ./amendment
 import ./building { Building, Slot }
 import ./door { Door, Plan }
 import ./ledger { Carried }
+import ./naming { is_same_name }
 import ./rota { Entry, Tally }
 import ./timetable { Session }
 
@@ -228,7 +229,7 @@ pub proof fn my_session_stays_mine(
       if entry.session.day.date == saved.turns[at].date and entry.session.hours.has(minute) {
         entry.outcome.named() is some(who)
           and who < plan.members.size
-          and ledger.is_same_name(plan.members[who].name, saved.members[me].name)
+          and is_same_name(plan.members[who].name, saved.members[me].name)
           and (entry.outcome is :lost(_)) == (entry.session.closed_for is not none)
       }
     }
