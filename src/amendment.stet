@@ -2,7 +2,7 @@
 import time
 import ./building { Household, Label }
 import ./door { Door, Member, Plan }
-import ./ledger { Carried }
+import ./ledger { Carried, Unlisted }
 import ./naming { is_same_name, name_key }
 import ./rota { Entry, Outcome, Tally }
 import ./times { Hours }
@@ -37,29 +37,27 @@ pub data Stale { name: Text, is_on_chart: Bool }
 // leaves out those of them that open with an old tally, since they have a warning already.
 pub data Amended { plan: Plan, from_carried: List<Household>, stale: List<Stale> }
 
-// `closed` has the tallies that were saved with the chart. Its old ones are those of the households
-// that weren't listed then.
 pub fn amend(
-  saved: Door,
-  closed: Carried,
+  chart: Door,
+  unlisted: Unlisted,
   until: time.Date,
   sessions: [Session],
   households: [Household],
 ) -> Amended {
-  proved require door.have_different_names(saved.members), building.have_different_names(households)
+  proved require door.have_different_names(chart.members), building.have_different_names(households)
   proved require timetable.are_in_order(sessions)
   claim if succeeds {
-    result.plan.is_amended and identical(result.plan.carried, saved.carried)
+    result.plan.is_amended and identical(result.plan.carried, chart.carried)
   }
 
   claim if succeeds {
     result.plan.rota.entries.map(entry => entry.session) == sessions
   }
 
-  claim if succeeds { are_seated(result.plan.members, households, saved, until) }
+  claim if succeeds { are_seated(result.plan.members, households, chart, until) }
   claim if succeeds { door.have_different_names(result.plan.members) }
-  claim if succeeds { keeps_every_turn(result.plan, saved, until) }
-  claim if succeeds { keeps_every_move(result.plan, saved, closed, households) }
+  claim if succeeds { keeps_every_turn(result.plan, chart, until) }
+  claim if succeeds { keeps_every_move(result.plan, chart, unlisted, households) }
   claim if succeeds { deals_the_rest(result.plan, households, until) }
   claim if succeeds {
     every entry in result.plan.rota.entries { is_wanted(entry, households) }
@@ -75,66 +73,65 @@ pub fn amend(
 
   claim if succeeds {
     every household in households {
-      if is_from_carried(household, saved, until) { result.from_carried.has(household) }
+      if is_from_carried(household, chart, until) { result.from_carried.has(household) }
     }
   }
 
   claim if succeeds {
     every household in households {
-      if gets_stale_tally(household, saved, closed, until) {
-        gets_old_tally(household, saved, until)
+      if gets_stale_tally(household, chart, unlisted, until) {
+        gets_old_tally(household, chart, until)
           or any stale in result.stale { stale.name == household.name }
       }
     }
   }
 
-  check_sessions(saved, sessions)
-  check_moves(saved, closed, until, households)
+  check_sessions(chart, sessions)
+  check_moves(chart, unlisted, until, households)
   kept_count = count_through(until, sessions)
-  kept = saved.turns[..kept_count].map(turn => turn.outcome)
-  standing = rota.keep(sessions[..kept_count], kept, door.openings(saved.members)).closing
+  kept = chart.turns[..kept_count].map(turn => turn.outcome)
+  standing = rota.keep(sessions[..kept_count], kept, door.openings(chart.members)).closing
 
-  roster = Roster { saved, until, keys: keys_on_chart(saved, until), standing }
+  roster = Roster { chart, until, keys: keys_on_chart(chart, until), standing }
   members = roster.members_for(households)
-  outcomes = renumbered(kept, saved.members, members)
+  outcomes = renumbered(kept, chart.members, members)
   dealt = rota.redeal(sessions, outcomes, households, door.openings(members))
   check_wishes(dealt.entries[..kept_count], households)
   Amended {
-    plan: Plan { carried: saved.carried, members, rota: dealt, is_amended: true },
+    plan: Plan { carried: chart.carried, members, rota: dealt, is_amended: true },
     from_carried: households.filter(household => roster.opens_from_carried(household)),
-    stale: households.filter_map(household => roster.stale_tally(household, closed)),
+    stale: households.filter_map(household => roster.stale_tally(household, unlisted)),
   }
 }
 
-fn check_sessions(saved: Door, sessions: [Session]) {
+fn check_sessions(chart: Door, sessions: [Session]) {
   claim succeeds
-    == (saved.turns.size == sessions.size
-      and every at, turn in saved.turns { turn.is_for(sessions[at]) })
+    == (chart.turns.size == sessions.size
+      and every at, turn in chart.turns { turn.is_for(sessions[at]) })
 
-  if saved.turns.size != sessions.size { fail Mistake.other_sessions }
-  for at, turn in saved.turns {
+  if chart.turns.size != sessions.size { fail Mistake.other_sessions }
+  for at, turn in chart.turns {
     if not turn.is_for(sessions[at]) { fail Mistake.other_sessions }
   }
 }
 
 // The refusal names the latest session, so that keeping until its date is enough for everybody.
-fn check_moves(saved: Door, closed: Carried, until: time.Date, households: [Household]) {
-  claim succeeds == every turn in saved.turns {
-    every who, member in saved.members {
-      if turn.outcome.named() == who and is_still_out(member.name, closed, households) {
+fn check_moves(chart: Door, unlisted: Unlisted, until: time.Date, households: [Household]) {
+  claim succeeds == every turn in chart.turns {
+    every who, member in chart.members {
+      if turn.outcome.named() == who and is_still_out(member.name, unlisted, households) {
         turn.date <= until
       }
     }
   }
 
   listed = households.map(household => name_key(household.name))
-  is_out = saved.members.map(
-    member => not listed.has(name_key(member.name)) and ledger.has_old_tally(closed, member.name)
-  )
-  theirs = saved.turns.filter(turn => turn.outcome.named() is some(who) and is_out[who])
+  is_out =
+    chart.members.map(member => not listed.has(name_key(member.name)) and unlisted.has(member.name))
+  theirs = chart.turns.filter(turn => turn.outcome.named() is some(who) and is_out[who])
   latest = theirs.max_by(turn => (turn.date, turn.start)) else return
   if latest.date > until and latest.outcome.named() is some(who) {
-    fail Mistake.early_move(saved.members[who].name, latest.date)
+    fail Mistake.early_move(chart.members[who].name, latest.date)
   }
 }
 
@@ -147,13 +144,13 @@ fn count_through(until: time.Date, sessions: [Session]) -> Size {
 }
 
 // Returns each saved member's name key, or none if it's treated as never added.
-fn keys_on_chart(saved: Door, until: time.Date) -> List<Text?> {
-  claim are_keys_of(result, saved, until)
+fn keys_on_chart(chart: Door, until: time.Date) -> List<Text?> {
+  claim are_keys_of(result, chart, until)
 
   var keys = List<Text?>()
-  for who, member in saved.members {
+  for who, member in chart.members {
     is_known = not member.is_added
-      or saved.turns.any(turn => turn.date <= until and turn.outcome.named() == who)
+      or chart.turns.any(turn => turn.date <= until and turn.outcome.named() == who)
     keys.push(if is_known { name_key(member.name) } else { none })
   }
 
@@ -161,21 +158,21 @@ fn keys_on_chart(saved: Door, until: time.Date) -> List<Text?> {
 }
 
 // The households on the saved chart. `standing` has their tallies at the end of `until`.
-type Roster { saved: read Door, until: time.Date, keys: List<Text?>, standing: List<Tally> }
-  claim door.have_different_names(@saved.members)
-  claim are_keys_of(@keys, @saved, @until)
+type Roster { chart: read Door, until: time.Date, keys: List<Text?>, standing: List<Tally> }
+  claim door.have_different_names(@chart.members)
+  claim are_keys_of(@keys, @chart, @until)
 
 fn Roster.find(self, name: Str) -> Size? { @keys.find(name_key(name)) }
 
 fn Roster.members_for(self, households: [Household]) -> List<Member> {
   proved require building.have_different_names(households)
-  claim if succeeds { are_seated(result, households, @saved, @until) }
+  claim if succeeds { are_seated(result, households, @chart, @until) }
   claim if succeeds { door.have_different_names(result) }
 
   var listed = List<Member>()
   for at, household in households {
     invariant listed.size == at
-      and every who in 0..at { is_member_for(listed[who], households[who], @saved, @until) }
+      and every who in 0..at { is_member_for(listed[who], households[who], @chart, @until) }
 
     listed.push(@member_for(household))
   }
@@ -184,40 +181,40 @@ fn Roster.members_for(self, households: [Household]) -> List<Member> {
 }
 
 fn Roster.member_for(self, household: Household) -> Member {
-  claim if succeeds { is_member_for(result, household, @saved, @until) }
+  claim if succeeds { is_member_for(result, household, @chart, @until) }
 
   name = household.name
-  if @find(name) is some(own) { return Member { ..@saved.members[own], name } }
+  if @find(name) is some(own) { return Member { ..@chart.members[own], name } }
   if household.starts_like is some(other) and @find(other) is some(like) {
     return Member { name, opening: @standing[like], is_added: true }
   }
 
-  opening = ledger.opening_tally(@saved.carried else Carried {}, household)
+  opening = ledger.opening_tally(@chart.carried else Carried {}, household)
   Member { name, opening, is_added: true }
 }
 
 fn Roster.opens_from_carried(self, household: Household) -> Bool {
-  claim result == is_from_carried(household, @saved, @until)
+  claim result == is_from_carried(household, @chart, @until)
 
   @find(household.name) is none
     and not (household.starts_like is some(other) and @find(other) is not none)
 }
 
-fn Roster.stale_tally(self, household: Household, closed: Carried) -> Stale? {
+fn Roster.stale_tally(self, household: Household, unlisted: Unlisted) -> Stale? {
   claim (result is not none)
-    == (gets_stale_tally(household, @saved, closed, @until)
-      and not gets_old_tally(household, @saved, @until))
+    == (gets_stale_tally(household, @chart, unlisted, @until)
+      and not gets_old_tally(household, @chart, @until))
   claim if result is some(stale) { stale.name == household.name }
 
   owner = try @tally_owner(household)
-  if not ledger.has_old_tally(closed, owner) or @is_named_lately(owner) { return none }
+  if not unlisted.has(owner) or @is_named_lately(owner) { return none }
   Stale { name: household.name, is_on_chart: @find(household.name) is not none }
 }
 
 // Returns whose tally the household goes on from, or none if it opens from zero or an old one.
 fn Roster.tally_owner(self, household: Household) -> Text? {
-  claim if goes_on_from(household, @saved, @until) is some(owner)
-      and not gets_old_tally(household, @saved, @until) {
+  claim if goes_on_from(household, @chart, @until) is some(owner)
+      and not gets_old_tally(household, @chart, @until) {
     result == owner
   } else {
     result is none
@@ -226,17 +223,17 @@ fn Roster.tally_owner(self, household: Household) -> Text? {
   if @find(household.name) is not none { return household.name }
   if household.starts_like is some(other) and @find(other) is not none { return other }
 
-  carried = try @saved.carried
+  carried = try @chart.carried
   owner = ledger.tally_name(carried, household)
   has_tally = ledger.find_tally(carried, owner) is not none
   if has_tally and not ledger.has_old_tally(carried, owner) { owner } else { none }
 }
 
 fn Roster.is_named_lately(self, name: Str) -> Bool {
-  claim result == has_recent_session(name, @saved, @until)
+  claim result == has_recent_session(name, @chart, @until)
 
   who = @find(name) else return false
-  @saved.turns.any(
+  @chart.turns.any(
     turn => turn.outcome.named() == who
       and turn.date <= @until
       and @until.day_number() - turn.date.day_number() < days_to_go_stale
@@ -246,23 +243,23 @@ fn Roster.is_named_lately(self, name: Str) -> Bool {
 fn Roster.leavers(self, households: [Household]) -> List<Member> {
   claim door.have_different_names(result)
   claim every member in result {
-    any who, before in @saved.members {
-      has_left(who, households, @saved, @until) and identical(member, before)
+    any who, before in @chart.members {
+      has_left(who, households, @chart, @until) and identical(member, before)
     }
   }
 
-  claim every who, before in @saved.members {
-    if has_left(who, households, @saved, @until) {
+  claim every who, before in @chart.members {
+    if has_left(who, households, @chart, @until) {
       any member in result { identical(member, before) }
     }
   }
 
   listed = households.map(household => name_key(household.name))
   var leavers = List<Member>()
-  for at, member in @saved.members {
+  for at, member in @chart.members {
     invariant every leaver in leavers {
       any who in 0..at {
-        has_left(who, households, @saved, @until) and identical(leaver, @saved.members[who])
+        has_left(who, households, @chart, @until) and identical(leaver, @chart.members[who])
       }
     }
 
@@ -307,26 +304,26 @@ fn check_wishes(kept: [Entry], households: [Household]) {
 }
 
 // The rest of this file states the rules, for the claims above.
-spec fn is_on_chart(who: Int, saved: Door, until: time.Date) -> Bool {
-  0 <= who < saved.members.size
-    and (not saved.members[who].is_added
-      or any turn in saved.turns { turn.date <= until and turn.outcome.named() == who })
+spec fn is_on_chart(who: Int, chart: Door, until: time.Date) -> Bool {
+  0 <= who < chart.members.size
+    and (not chart.members[who].is_added
+      or any turn in chart.turns { turn.date <= until and turn.outcome.named() == who })
 }
 
-spec fn has_left(who: Int, households: [Household], saved: Door, until: time.Date) -> Bool {
-  is_on_chart(who, saved, until)
-    and every household in households { not is_same_name(household.name, saved.members[who].name) }
+spec fn has_left(who: Int, households: [Household], chart: Door, until: time.Date) -> Bool {
+  is_on_chart(who, chart, until)
+    and every household in households { not is_same_name(household.name, chart.members[who].name) }
 }
 
-spec fn has_name_on_chart(name: Str, saved: Door, until: time.Date) -> Bool {
-  any who, member in saved.members {
-    is_on_chart(who, saved, until) and is_same_name(member.name, name)
+spec fn has_name_on_chart(name: Str, chart: Door, until: time.Date) -> Bool {
+  any who, member in chart.members {
+    is_on_chart(who, chart, until) and is_same_name(member.name, name)
   }
 }
 
-spec fn are_keys_of(keys: [Text?], saved: Door, until: time.Date) -> Bool {
-  keys.size == saved.members.size and every who, member in saved.members {
-    if is_on_chart(who, saved, until) {
+spec fn are_keys_of(keys: [Text?], chart: Door, until: time.Date) -> Bool {
+  keys.size == chart.members.size and every who, member in chart.members {
+    if is_on_chart(who, chart, until) {
       keys[who] == name_key(member.name)
     } else {
       keys[who] is none
@@ -334,19 +331,19 @@ spec fn are_keys_of(keys: [Text?], saved: Door, until: time.Date) -> Bool {
   }
 }
 
-pub spec fn is_from_carried(household: Household, saved: Door, until: time.Date) -> Bool {
-  not has_name_on_chart(household.name, saved, until)
-    and not (household.starts_like is some(other) and has_name_on_chart(other, saved, until))
+pub spec fn is_from_carried(household: Household, chart: Door, until: time.Date) -> Bool {
+  not has_name_on_chart(household.name, chart, until)
+    and not (household.starts_like is some(other) and has_name_on_chart(other, chart, until))
 }
 
-pub spec fn gets_old_tally(household: Household, saved: Door, until: time.Date) -> Bool {
-  is_from_carried(household, saved, until)
-    and ledger.opens_with_old_tally(household, saved.carried else Carried {})
+pub spec fn gets_old_tally(household: Household, chart: Door, until: time.Date) -> Bool {
+  is_from_carried(household, chart, until)
+    and ledger.opens_with_old_tally(household, chart.carried else Carried {})
 }
 
-spec fn has_recent_session(name: Str, saved: Door, until: time.Date) -> Bool {
-  any who, member in saved.members {
-    is_same_name(member.name, name) and any turn in saved.turns {
+spec fn has_recent_session(name: Str, chart: Door, until: time.Date) -> Bool {
+  any who, member in chart.members {
+    is_same_name(member.name, name) and any turn in chart.turns {
       turn.outcome.named() == who
         and turn.date <= until
         and turn.date.day_number() >= until.day_number() - 27
@@ -354,40 +351,40 @@ spec fn has_recent_session(name: Str, saved: Door, until: time.Date) -> Bool {
   }
 }
 
-spec fn is_stale(name: Str, saved: Door, closed: Carried, until: time.Date) -> Bool {
-  ledger.is_old(name, closed) and not has_recent_session(name, saved, until)
+spec fn is_stale(name: Str, chart: Door, unlisted: Unlisted, until: time.Date) -> Bool {
+  ledger.is_unlisted(name, unlisted) and not has_recent_session(name, chart, until)
 }
 
 pub spec fn gets_stale_tally(
   household: Household,
-  saved: Door,
-  closed: Carried,
+  chart: Door,
+  unlisted: Unlisted,
   until: time.Date,
 ) -> Bool {
   opaque
-  goes_on_from(household, saved, until) is some(owner) and is_stale(owner, saved, closed, until)
+  goes_on_from(household, chart, until) is some(owner) and is_stale(owner, chart, unlisted, until)
 }
 
-spec fn goes_on_from(household: Household, saved: Door, until: time.Date) -> Label? {
+spec fn goes_on_from(household: Household, chart: Door, until: time.Date) -> Label? {
   (own, other) = (household.name, household.starts_like else household.name)
-  if has_name_on_chart(own, saved, until) { return own }
-  if has_name_on_chart(other, saved, until) { return other }
+  if has_name_on_chart(own, chart, until) { return own }
+  if has_name_on_chart(other, chart, until) { return other }
 
-  carried = try saved.carried
+  carried = try chart.carried
   owner = if ledger.stays(household, carried) { own } else { other }
   if ledger.has_tally(owner, carried.tallies) { owner } else { none }
 }
 
-spec fn is_member_for(member: Member, household: Household, saved: Door, until: time.Date) -> Bool {
+spec fn is_member_for(member: Member, household: Household, chart: Door, until: time.Date) -> Bool {
   member.name == household.name
-    and (every who, before in saved.members {
-      if is_on_chart(who, saved, until) and is_same_name(before.name, household.name) {
+    and (every who, before in chart.members {
+      if is_on_chart(who, chart, until) and is_same_name(before.name, household.name) {
         identical(member.opening, before.opening) and member.is_added == before.is_added
       }
     })
-    and (member.is_added or has_name_on_chart(household.name, saved, until))
-    and if is_from_carried(household, saved, until) {
-      ledger.opens_with(member.opening, household, saved.carried else Carried {})
+    and (member.is_added or has_name_on_chart(household.name, chart, until))
+    and if is_from_carried(household, chart, until) {
+      ledger.opens_with(member.opening, household, chart.carried else Carried {})
     }
 }
 
@@ -396,23 +393,23 @@ spec fn is_member_for(member: Member, household: Household, saved: Door, until: 
 spec fn are_seated(
   members: [Member],
   households: [Household],
-  saved: Door,
+  chart: Door,
   until: time.Date,
 ) -> Bool {
   households.size <= members.size
     and (every who, household in households {
-      is_member_for(members[who], household, saved, until)
+      is_member_for(members[who], household, chart, until)
     })
-    and (every who, before in saved.members {
-      if is_on_chart(who, saved, until) {
+    and (every who, before in chart.members {
+      if is_on_chart(who, chart, until) {
         any member in members {
           is_same_name(member.name, before.name) and identical(member.opening, before.opening)
         }
       }
     })
     and every at in households.size..members.size {
-      any who, before in saved.members {
-        is_on_chart(who, saved, until) and identical(members[at], before)
+      any who, before in chart.members {
+        is_on_chart(who, chart, until) and identical(members[at], before)
       }
     }
 }
@@ -432,12 +429,12 @@ spec fn have_same_name(
 
 // Through `until`, each session has the name that it had, and that household loses it exactly when
 // it's closed. It makes up for a loss exactly when it did before and one of its kind is still owed.
-spec fn keeps_every_turn(plan: Plan, saved: Door, until: time.Date) -> Bool {
+spec fn keeps_every_turn(plan: Plan, chart: Door, until: time.Date) -> Bool {
   entries = plan.rota.entries
-  saved.turns.size == entries.size and every at, turn in saved.turns {
+  chart.turns.size == entries.size and every at, turn in chart.turns {
     turn.is_for(entries[at].session)
       and if turn.date <= until {
-        have_same_name(turn.outcome, saved.members, entries[at].outcome, plan.members)
+        have_same_name(turn.outcome, chart.members, entries[at].outcome, plan.members)
           and rota.is_settled(
             entries[..at],
             entries[at],
@@ -448,22 +445,22 @@ spec fn keeps_every_turn(plan: Plan, saved: Door, until: time.Date) -> Bool {
   }
 }
 
-spec fn is_still_out(name: Str, closed: Carried, households: [Household]) -> Bool {
-  ledger.is_old(name, closed)
+spec fn is_still_out(name: Str, unlisted: Unlisted, households: [Household]) -> Bool {
+  ledger.is_unlisted(name, unlisted)
     and every household in households { not is_same_name(household.name, name) }
 }
 
 // Whatever the date is, a household that was taken out keeps all its sessions unless it's listed.
 spec fn keeps_every_move(
   plan: Plan,
-  saved: Door,
-  closed: Carried,
+  chart: Door,
+  unlisted: Unlisted,
   households: [Household],
 ) -> Bool {
-  saved.turns.size == plan.rota.entries.size and every at, turn in saved.turns {
-    every who, member in saved.members {
-      if turn.outcome.named() == who and is_still_out(member.name, closed, households) {
-        have_same_name(turn.outcome, saved.members, plan.rota.entries[at].outcome, plan.members)
+  chart.turns.size == plan.rota.entries.size and every at, turn in chart.turns {
+    every who, member in chart.members {
+      if turn.outcome.named() == who and is_still_out(member.name, unlisted, households) {
+        have_same_name(turn.outcome, chart.members, plan.rota.entries[at].outcome, plan.members)
       }
     }
   }

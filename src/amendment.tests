@@ -41,7 +41,7 @@ fn Dealt.amended(self, until_day: Int, house: Building) -> Dealt {
   until = day_at("2027-01-{until_day.zero_pad(2)}").date
   saved = ledger.read(@saved().to_text(), 2027)
   Amended { plan, from_carried, stale } =
-    amend(door.chart_of(saved), saved.carried(), until, sessions_in(house), house.households)
+    amend(door.chart_of(saved), saved.unlisted(), until, sessions_in(house), house.households)
   Dealt { house, plan, from_carried, stale }
 }
 

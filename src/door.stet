@@ -67,7 +67,7 @@ pub fn Plan.to_ledger(self, year: Year, building_name: Label, households: [House
   claim result.building == building_name
   claim identical(
     result.carried(),
-    ledger.closed(
+    ledger.handed_on(
       @carried_with_leavers(households.size),
       households,
       @rota.closing[..households.size],
@@ -90,7 +90,7 @@ pub fn Plan.to_ledger(self, year: Year, building_name: Label, households: [House
 
   listed = households.size
   Carried { tallies, absent } =
-    ledger.closed(@carried_with_leavers(listed), households, @rota.closing[..listed])
+    ledger.handed_on(@carried_with_leavers(listed), households, @rota.closing[..listed])
 
   // Listed or not, each member has a tally under its own spelling.
   prove every who, member in @members { identical(tallies.get(member.name), @rota.closing[who]) }

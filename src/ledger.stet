@@ -23,7 +23,21 @@ pub data Carried { tallies: Map<Text, Tally> = Map(), absent: List<Text> = [] }
 
 pub fn Ledger.carried(self) -> Carried { Carried { tallies: @tallies, absent: @absent } }
 
-pub fn Ledger.is_amended(self) -> Bool { @door is some(saved) and saved.is_amended }
+// The households that have a tally in a ledger, but weren't in the building file when it was saved.
+// Their tallies only count as old once that ledger is carried into the next year.
+pub data Unlisted { year_end: Carried }
+
+pub fn Ledger.unlisted(self) -> Unlisted { Unlisted { year_end: @carried() } }
+
+pub fn Unlisted.has(self, name: Str) -> Bool {
+  claim result == is_unlisted(name, self)
+
+  has_old_tally(@year_end, name)
+}
+
+pub spec fn is_unlisted(name: Str, unlisted: Unlisted) -> Bool { is_old(name, unlisted.year_end) }
+
+pub fn Ledger.is_amended(self) -> Bool { @door is some(chart) and chart.is_amended }
 
 // Returns the name that it was saved under, if that's known and isn't `name`.
 pub fn Ledger.other_building(self, name: Str) -> Label? {
@@ -274,7 +288,7 @@ pub proof fn no_old_tally_is_missed(carried: Carried, household: Household, tall
 }
 
 // Returns what a year hands to the next.
-pub fn closed(carried: Carried, households: [Household], closing: [Tally]) -> Carried {
+pub fn handed_on(carried: Carried, households: [Household], closing: [Tally]) -> Carried {
   require closing.size == households.size
   proved require building.have_different_names(households)
   claim identical(result.tallies, updated(carried.tallies, building.names_of(households), closing))
@@ -314,7 +328,7 @@ pub fn updated(carried: Map<Text, Tally>, names: [Text], closing: [Tally]) -> Ma
 // Whatever was carried, next year opens with exactly what this year closed with.
 pub proof fn carries_exactly(carried: Carried, households: [Household], closing: [Tally]) {
   require closing.size == households.size, building.have_different_names(households)
-  claim opening(closed(carried, households, closing), households) == closing
+  claim opening(handed_on(carried, households, closing), households) == closing
 }
 
 // That holds for a household that stays, whoever else comes and goes, and whatever it starts like.
@@ -329,7 +343,7 @@ pub proof fn staying_keeps_the_tally(
   require closing.size == households.size, building.have_different_names(households)
   require 0 <= me < households.size, 0 <= next_me < next_households.size
   require is_same_name(households[me].name, next_households[next_me].name)
-  claim if opening(closed(carried, households, closing), next_households) returns tallies {
+  claim if opening(handed_on(carried, households, closing), next_households) returns tallies {
     identical(tallies[next_me], closing[me])
   }
 }

@@ -86,7 +86,7 @@ test "starts_like replaces an old tally, and what it was owed, however the names
   owed = Tally { popular: Count { had: 5, lost: 2 } }
   tallies: Map<Text, Tally> =
     Map.of_pairs([("Gone", owed), ("Left", with_evenings(3)), ("Ek", with_evenings(7))])
-  carried = closed(carried_of(tallies), [Household { name: "Ek" }], [with_evenings(9)])
+  carried = handed_on(carried_of(tallies), [Household { name: "Ek" }], [with_evenings(9)])
   name = each("Gone", "GONE ")
   back = [
     Household { name },
@@ -147,9 +147,9 @@ test "saving and carrying at New Year deals the same as going straight on" (
   zeros = opening(carried_of(Map()), house.households)
 
   first = deal_days(house, december, zeros)
-  Carried { tallies, absent } = closed(Carried {}, house.households, first.closing)
-  saved = Ledger { year: 2026, tallies, absent }.to_text()
-  second = deal_days(house, january, opening(read(saved, 2026).carried(), house.households))
+  Carried { tallies, absent } = handed_on(Carried {}, house.households, first.closing)
+  text = Ledger { year: 2026, tallies, absent }.to_text()
+  second = deal_days(house, january, opening(read(text, 2026).carried(), house.households))
 
   straight = deal_days(house, december + january, zeros)
   expect first.entries + second.entries == straight.entries and second.closing == straight.closing
@@ -177,8 +177,8 @@ test "a tally follows every spelling of its name, and no other name" (
   typings: Typings,
   last_letter: Letter,
 ) {
-  saved = typings.map(typing => typed(typing.letter, typing.first)).join("")
-  carried = carried_of(Map.of_pairs([(saved, with_evenings(7))]))
+  spelling = typings.map(typing => typed(typing.letter, typing.first)).join("")
+  carried = carried_of(Map.of_pairs([(spelling, with_evenings(7))]))
   var retyped = typings.map(typing => typed(typing.letter, typing.second))
   expect find_tally(carried, retyped.join("")) == with_evenings(7)
 

@@ -316,13 +316,13 @@ fn amend_year(
 ) -> Plan {
   proved require timetable.are_in_order(sessions)
   claim rota.deal.calls.size <= 1
-  claim before amendment.amend(saved, closed, until, given, households) {
+  claim before amendment.amend(posted, unlisted, until, given, households) {
     until == original.until
       and given == sessions
       and households == house.households
       and ledger.read(original.source, year) returns read
-      and identical(read.door, saved)
-      and identical(read.carried(), closed)
+      and identical(read.door, posted)
+      and identical(read.unlisted(), unlisted)
   }
 
   claim if succeeds {
@@ -336,9 +336,9 @@ fn amend_year(
   }
 
   claim if succeeds {
-    any amendment.amend(saved, _, until, _, _) returned _ {
+    any amendment.amend(posted, _, until, _, _) returned _ {
       every household in house.households {
-        if amendment.gets_old_tally(household, saved, until) {
+        if amendment.gets_old_tally(household, posted, until) {
           warn_of_old_tally(household.name) called
         }
       }
@@ -346,9 +346,9 @@ fn amend_year(
   }
 
   claim if succeeds {
-    any amendment.amend(saved, closed, until, _, _) returned _ {
+    any amendment.amend(posted, unlisted, until, _, _) returned _ {
       every household in house.households {
-        if amendment.gets_stale_tally(household, saved, closed, until) {
+        if amendment.gets_stale_tally(household, posted, unlisted, until) {
           warn_of_stale_tally(household.name, _) called or warn_of_old_tally(household.name) called
         }
       }
@@ -356,22 +356,22 @@ fn amend_year(
   }
 
   Original { file, source, until } = original
-  tallies = read_ledger(file, source, year, house)
-  saved = door.chart_of(tallies) catch e { fail Failure { message: "{file}: {e}" } }
-  amended = amendment.amend(saved, tallies.carried(), until, sessions, house.households) catch e {
+  saved = read_ledger(file, source, year, house)
+  posted = door.chart_of(saved) catch e { fail Failure { message: "{file}: {e}" } }
+  amended = amendment.amend(posted, saved.unlisted(), until, sessions, house.households) catch e {
     fail Failure { message: "{file}: {e}" }
   }
 
-  warn_of_openings(saved.carried else Carried {}, amended.from_carried)
+  warn_of_openings(posted.carried else Carried {}, amended.from_carried)
   warn_of_stale_tallies(amended.stale)
   prove every household in house.households {
-    if amendment.gets_old_tally(household, saved, until) {
+    if amendment.gets_old_tally(household, posted, until) {
       warn_of_old_tally(household.name) called
     }
   }
 
   prove every household in house.households {
-    if amendment.gets_stale_tally(household, saved, tallies.carried(), until) {
+    if amendment.gets_stale_tally(household, posted, saved.unlisted(), until) {
       warn_of_stale_tally(household.name, _) called or warn_of_old_tally(household.name) called
     }
   }
@@ -460,11 +460,11 @@ fn run(options: Options) {
     last plan_year returned plan and names == plan.names() and entries == plan.rota.entries
   }
 
-  claim before chart.tally_tables(names, opened, closed) {
+  claim before chart.tally_tables(names, opening, closing) {
     last plan_year returned plan
       and names == plan.names()
-      and identical(opened, door.openings(plan.members))
-      and identical(closed, plan.rota.closing)
+      and identical(opening, door.openings(plan.members))
+      and identical(closing, plan.rota.closing)
   }
 
   // No chart leaves a listed household without laundry unless the caretaker is warned.

@@ -5,7 +5,7 @@ import ./almanac { Day }
 import ./amendment
 import ./building { Building, Slot }
 import ./door { Door, Plan }
-import ./ledger { Carried }
+import ./ledger { Unlisted }
 import ./naming { is_same_name }
 import ./rota { Entry, Tally }
 import ./timetable { Session }
@@ -164,28 +164,28 @@ proof fn dealt_in_order_of_time(entries: [Entry], at: Int, opening: Tally, who: 
 fn amended_year(
   house: Building,
   days: [Day],
-  saved: Door,
-  closed: Carried,
+  chart: Door,
+  unlisted: Unlisted,
   until: time.Date,
 ) -> Plan {
-  proved require almanac.is_in_order(days), door.have_different_names(saved.members)
+  proved require almanac.is_in_order(days), door.have_different_names(chart.members)
 
-  amendment.amend(saved, closed, until, timetable.sessions_of(house, days), house.households).plan
+  amendment.amend(chart, unlisted, until, timetable.sessions_of(house, days), house.households).plan
 }
 
 pub proof fn amended_room_is_never_shared(
   house: Building,
   days: [Day],
-  saved: Door,
-  closed: Carried,
+  chart: Door,
+  unlisted: Unlisted,
   until: time.Date,
   day: Day,
   minute: Int,
   me: Int,
   neighbor: Int,
 ) {
-  require almanac.is_in_order(days), door.have_different_names(saved.members), me != neighbor
-  claim if amended_year(house, days, saved, closed, until) returns plan {
+  require almanac.is_in_order(days), door.have_different_names(chart.members), me != neighbor
+  claim if amended_year(house, days, chart, unlisted, until) returns plan {
     not (has_room(plan.rota.entries, me, day, minute)
       and has_room(plan.rota.entries, neighbor, day, minute))
   }
@@ -194,15 +194,15 @@ pub proof fn amended_room_is_never_shared(
 pub proof fn no_amended_minute_is_unwanted_or_closed(
   house: Building,
   days: [Day],
-  saved: Door,
-  closed: Carried,
+  chart: Door,
+  unlisted: Unlisted,
   until: time.Date,
   day: Day,
   minute: Int,
   me: Int,
 ) {
-  require almanac.is_in_order(days), door.have_different_names(saved.members)
-  claim if amended_year(house, days, saved, closed, until) returns plan
+  require almanac.is_in_order(days), door.have_different_names(chart.members)
+  claim if amended_year(house, days, chart, unlisted, until) returns plan
       and has_room(plan.rota.entries, me, day, minute) {
     not is_closed(house, day, minute)
       and not (house.households.get(me) is some(household) and household.rules_out(day, minute))
@@ -213,23 +213,23 @@ pub proof fn no_amended_minute_is_unwanted_or_closed(
 pub proof fn my_session_stays_mine(
   house: Building,
   days: [Day],
-  saved: Door,
-  closed: Carried,
+  chart: Door,
+  unlisted: Unlisted,
   until: time.Date,
   at: Int,
   me: Int,
   minute: Int,
 ) {
-  require almanac.is_in_order(days), door.have_different_names(saved.members)
-  require 0 <= at < saved.turns.size, 0 <= me < saved.members.size
-  require saved.turns[at].outcome.named() == me, saved.turns[at].date <= until
-  require saved.turns[at].start <= minute < saved.turns[at].end
-  claim if amended_year(house, days, saved, closed, until) returns plan {
+  require almanac.is_in_order(days), door.have_different_names(chart.members)
+  require 0 <= at < chart.turns.size, 0 <= me < chart.members.size
+  require chart.turns[at].outcome.named() == me, chart.turns[at].date <= until
+  require chart.turns[at].start <= minute < chart.turns[at].end
+  claim if amended_year(house, days, chart, unlisted, until) returns plan {
     every entry in plan.rota.entries {
-      if entry.session.day.date == saved.turns[at].date and entry.session.hours.has(minute) {
+      if entry.session.day.date == chart.turns[at].date and entry.session.hours.has(minute) {
         entry.outcome.named() is some(who)
           and who < plan.members.size
-          and is_same_name(plan.members[who].name, saved.members[me].name)
+          and is_same_name(plan.members[who].name, chart.members[me].name)
           and (entry.outcome is :lost(_)) == (entry.session.closed_for is not none)
       }
     }

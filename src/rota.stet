@@ -60,22 +60,22 @@ pub fn deal(sessions: [Session], households: [Household], opening: [Tally]) -> R
   Rota { entries, closing: tallies }
 }
 
-// Keeps the first sessions as they're `saved`, and deals the rest among `households`. Any further
+// Keeps the first sessions' `outcomes`, and deals the rest among `households`. Any further
 // opening tallies belong to households that have left.
 pub fn redeal(
   sessions: [Session],
-  saved: [Outcome],
+  outcomes: [Outcome],
   households: [Household],
   opening: [Tally],
 ) -> Rota {
-  require saved.size <= sessions.size, households.size <= opening.size
+  require outcomes.size <= sessions.size, households.size <= opening.size
   claim result.entries.map(entry => entry.session) == sessions
-  claim are_kept(result.entries[..saved.size], saved, opening)
-  claim are_dealt_from(saved.size, result.entries, households, opening)
+  claim are_kept(result.entries[..outcomes.size], outcomes, opening)
+  claim are_dealt_from(outcomes.size, result.entries, households, opening)
   claim adds_up(opening, result.entries, result.closing)
 
-  kept = keep(sessions[..saved.size], saved, opening)
-  rest = deal(sessions[saved.size..], households, kept.closing[..households.size])
+  kept = keep(sessions[..outcomes.size], outcomes, opening)
+  rest = deal(sessions[outcomes.size..], households, kept.closing[..households.size])
   proof totals_join(opening, kept, rest, households)
   proof fairness_joins(opening, kept, rest, households)
   Rota {
@@ -84,20 +84,21 @@ pub fn redeal(
   }
 }
 
-// Leaves each session with the household that's saved for it, whether the room is now open or not.
-pub fn keep(sessions: [Session], saved: [Outcome], opening: [Tally]) -> Rota {
-  require saved.size == sessions.size
+// Leaves each session with the household that its outcome names, whether the room is now open or
+// not.
+pub fn keep(sessions: [Session], outcomes: [Outcome], opening: [Tally]) -> Rota {
+  require outcomes.size == sessions.size
   claim result.entries.map(entry => entry.session) == sessions
-  claim are_kept(result.entries, saved, opening)
+  claim are_kept(result.entries, outcomes, opening)
   claim adds_up(opening, result.entries, result.closing)
 
   var entries = List<Entry>(), tallies = copy opening
   for at, session in sessions {
     invariant entries.map(entry => entry.session) == sessions[..at]
-    invariant are_kept(entries, saved[..at], opening)
+    invariant are_kept(entries, outcomes[..at], opening)
     invariant adds_up(opening, entries, tallies)
 
-    entry = Entry { session, outcome: kept_outcome(session, saved[at], tallies) }
+    entry = Entry { session, outcome: kept_outcome(session, outcomes[at], tallies) }
     record(edit tallies, entry)
     entries.push(entry)
   }
@@ -105,11 +106,11 @@ pub fn keep(sessions: [Session], saved: [Outcome], opening: [Tally]) -> Rota {
   Rota { entries, closing: tallies }
 }
 
-fn kept_outcome(session: Session, saved: Outcome, tallies: [Tally]) -> Outcome {
-  who = saved.named() else return :unclaimed
+fn kept_outcome(session: Session, before: Outcome, tallies: [Tally]) -> Outcome {
+  who = before.named() else return :unclaimed
   if session.closed_for is not none { return :lost(who) }
   is_owed = tallies[who].count_for(session).owed() > 0
-  if saved is :made_up(_) and is_owed { :made_up(who) } else { :given(who) }
+  if before is :made_up(_) and is_owed { :made_up(who) } else { :given(who) }
 }
 
 fn decide(session: Session, households: [Household], tallies: [Tally]) -> Outcome {
@@ -414,10 +415,10 @@ spec fn puts_regulars_first(
   }
 }
 
-spec fn are_kept(entries: [Entry], saved: [Outcome], opening: [Tally]) -> Bool {
-  entries.size == saved.size and every at in 0..entries.size {
-    entries[at].outcome.named() == saved[at].named()
-      and is_settled(entries[..at], entries[at], saved[at] is :made_up(_), opening)
+spec fn are_kept(entries: [Entry], outcomes: [Outcome], opening: [Tally]) -> Bool {
+  entries.size == outcomes.size and every at in 0..entries.size {
+    entries[at].outcome.named() == outcomes[at].named()
+      and is_settled(entries[..at], entries[at], outcomes[at] is :made_up(_), opening)
   }
 }
 

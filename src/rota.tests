@@ -212,9 +212,9 @@ fn letters_after_change(before: Str, after: Str, kept: Size) -> Text {
   days = days_from("2027-01-04", 8)
   door = deal_file(building_file(evenings, named("ABC"), before), days).entries
   house = building.read(building_file(evenings, named("ABC"), after))
-  saved = door[..kept].map(entry => entry.outcome)
+  outcomes = door[..kept].map(entry => entry.outcome)
   letters_of(
-    redeal(timetable.sessions_of(house, days), saved, house.households, List.filled(3, Tally {}))
+    redeal(timetable.sessions_of(house, days), outcomes, house.households, List.filled(3, Tally {}))
   )
 }
 
@@ -236,8 +236,8 @@ test "a kept make-up that's now closed leaves both sessions owed" {
 test "a free session stays free, and a household that has left only keeps what it had" {
   house = building.read(building_file(evenings, named("A"), tuesday_leak))
   sessions = timetable.sessions_of(house, days_from("2027-01-04", 5))
-  saved: List<Outcome> = [:given(1), :given(1), :unclaimed]
-  rota = redeal(sessions, saved, house.households, [Tally {}, Tally {}])
+  outcomes: List<Outcome> = [:given(1), :given(1), :unclaimed]
+  rota = redeal(sessions, outcomes, house.households, [Tally {}, Tally {}])
   expect letters_of(rota) == "Bb.AA"
   expect rota.closing.map(tally => tally.popular) == [Count { had: 2 }, Count { had: 1, lost: 1 }]
 }
@@ -416,8 +416,8 @@ test "keeping any part of a fresh deal changes no session and no tally" (
   }
 
   fresh = deal(sessions, house.households, opening)
-  saved = fresh.entries.map(entry => entry.outcome)
-  for kept in 0..=saved.size {
-    expect redeal(sessions, saved[..kept], house.households, opening) == fresh
+  outcomes = fresh.entries.map(entry => entry.outcome)
+  for kept in 0..=outcomes.size {
+    expect redeal(sessions, outcomes[..kept], house.households, opening) == fresh
   }
 }
