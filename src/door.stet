@@ -6,6 +6,7 @@ import ./building { Household, Label }
 import ./ledger { Carried, Ledger }
 import ./naming { is_same_name }
 import ./rota { Entry, Outcome, Rota, Tally }
+import ./spellings
 import ./times { Hours, Minute }
 import ./timetable { Session }
 
@@ -143,8 +144,7 @@ pub fn chart_of(saved: Ledger) -> Door {
 
   door = saved.door else fail Mistake.no_chart
   if naming.first_repeat(names_of(door.members)) is some(name) {
-    // An earlier version took YILMAZ and Yılmaz for two households, with a tally each.
-    if saved.tallies.has(name) { fail Mistake.two_spellings(name) }
+    if spellings.was_own_household(name, saved.tallies) { fail Mistake.two_spellings(name) }
     fail Mistake.damaged
   }
 
@@ -166,12 +166,7 @@ fn Door.adds_up_to(self, saved: Ledger) -> Bool {
   closing = rota.keep(sessions, @turns.map(turn => turn.outcome), openings(@members)).closing
   carried = (@carried else Carried {}).tallies
   var expected = ledger.updated(carried, names_of(@members), closing)
-
-  // An earlier version kept the carried tally of YILMAZ beside that of Yılmaz.
-  for name, tally in carried {
-    if saved.tallies.has(name) and not expected.has(name) { expected[name] = tally }
-  }
-
+  spellings.add_left_behind(edit expected, carried, saved.tallies)
   saved.is_carried == (@carried is not none) and saved.tallies == expected
 }
 

@@ -5,6 +5,7 @@ import ./building { Household, Label }
 import ./door { Door }
 import ./naming { is_same_name, name_key }
 import ./rota { Count, Tally }
+import ./spellings { is_marked_absent, stands_for }
 
 // The tallies at the end of a year, by household. Those of households that have left are kept.
 pub data Ledger {
@@ -155,17 +156,7 @@ pub spec fn stays(household: Household, carried: Carried) -> Bool {
 // A tally is old if its household wasn't in the building when the ledger's year was dealt.
 pub spec fn is_old(name: Str, carried: Carried) -> Bool {
   has_tally(name, carried.tallies) and every spelling, _ in carried.tallies {
-    if is_same_name(spelling, name) { was_absent(spelling, carried) }
-  }
-}
-
-spec fn was_absent(spelling: Str, carried: Carried) -> Bool {
-  any absentee in carried.absent {
-    if carried.tallies.has(absentee) {
-      absentee == spelling
-    } else {
-      is_same_name(absentee, spelling)
-    }
+    if is_same_name(spelling, name) { is_marked_absent(spelling, carried) }
   }
 }
 
@@ -174,7 +165,9 @@ pub spec fn opens_with_old_tally(household: Household, carried: Carried) -> Bool
 }
 
 pub spec fn is_up_to_date(tally: Tally, carried: Carried) -> Bool {
-  any name, own in carried.tallies { identical(own, tally) and not was_absent(name, carried) }
+  any name, own in carried.tallies {
+    identical(own, tally) and not is_marked_absent(name, carried)
+  }
 }
 
 pub spec fn has_tally(name: Str, carried: Map<Text, Tally>) -> Bool {
@@ -189,11 +182,6 @@ pub spec fn is_tally_of(tally: Tally, name: Str, carried: Carried) -> Bool {
   any spelling, own in carried.tallies {
     stands_for(spelling, name, carried) and identical(own, tally)
   }
-}
-
-// A spelling that was absent never takes the place of one that was listed.
-spec fn stands_for(spelling: Str, name: Str, carried: Carried) -> Bool {
-  is_same_name(spelling, name) and (is_old(name, carried) or not was_absent(spelling, carried))
 }
 
 // This is spelled out, since `Tally {}` would follow a slip in the defaults.
@@ -228,46 +216,15 @@ pub fn tally_name(carried: Carried, household: Household) -> Text {
 pub fn has_old_tally(carried: Carried, name: Str) -> Bool {
   claim result == is_old(name, carried)
 
-  find_spelling(carried, name) is some(spelling) and is_absent(carried, spelling)
+  spellings.find(carried, name) is some(spelling) and spelling.is_absent
 }
 
 pub fn find_tally(carried: Carried, name: Str) -> Tally? {
   claim (result is not none) == has_tally(name, carried.tallies)
   claim if result is some(tally) { is_tally_of(tally, name, carried) }
 
-  carried.tallies.get(try find_spelling(carried, name))
-}
-
-// An earlier version may have saved several spellings of a name. Those that were listed come first,
-// and then the exact one, and then the last one.
-fn find_spelling(carried: Carried, name: Str) -> Text? {
-  claim (result is not none) == has_tally(name, carried.tallies)
-  claim if result is some(spelling) {
-    carried.tallies.has(spelling) and stands_for(spelling, name, carried)
-  }
-
-  claim if carried.tallies.has(name) and stands_for(name, name, carried) { result == name }
-
-  is_exact = carried.tallies.has(name)
-  if is_exact and not is_absent(carried, name) { return name }
-
-  key = name_key(name)
-  spellings = carried.tallies.keys().filter(spelling => name_key(spelling) == key)
-  if spellings.last_where(spelling => not is_absent(carried, spelling)) is some(listed) {
-    return listed
-  }
-
-  if is_exact { name } else { spellings.last() }
-}
-
-// A name in `absent` means the tally with that exact spelling, if there is one.
-fn is_absent(carried: Carried, spelling: Str) -> Bool {
-  claim result == was_absent(spelling, carried)
-
-  carried.absent.any(
-    absentee => absentee == spelling
-      or (not carried.tallies.has(absentee) and name_key(absentee) == name_key(spelling))
-  )
+  spelling = try spellings.find(carried, name)
+  carried.tallies.get(spelling.text)
 }
 
 pub fn starts_from_zero(carried: Carried, household: Household) -> Bool {

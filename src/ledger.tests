@@ -13,28 +13,6 @@ test "tallies follow the name, and outlast a year away" {
     == "Gone 5, Ek 9, New 3"
 }
 
-test "of several spellings the exact one counts, or else the last, and only this year's is kept" {
-  carried: Map<Text, Tally> = Map.of_pairs([("Ek", with_evenings(5)), ("ek", with_evenings(7))])
-  expect opening(carried_of(carried), [Household { name: "Ek" }]) == [with_evenings(5)]
-  expect opening(carried_of(carried), [Household { name: "EK" }]) == [with_evenings(7)]
-  expect opening(carried_of(carried), [Household { name: "New", starts_like: "EK" }])
-    == [with_evenings(7)]
-  expect updated(carried, ["EK"], [with_evenings(9)]).keys() == ["EK"]
-}
-
-test "of several spellings, one that was listed comes before one that was absent" {
-  tallies: Map<Text, Tally> =
-    Map.of_pairs([("Ek", with_evenings(5)), ("ek", with_evenings(7)), ("Berg", with_evenings(9))])
-  (absentee, had) = each(("Ek", 7), ("ek", 5))
-  carried = Carried { tallies, absent: [absentee] }
-  household = Household { name: each("Ek", "ek", "EK"), starts_like: "Berg" }
-  expect opening(carried, [household]) == [with_evenings(had)]
-  expect not starts_from_old_tally(carried, household)
-
-  expect has_old_tally(Carried { tallies, absent: ["Ek", "ek"] }, household.name)
-  expect has_old_tally(Carried { tallies, absent: ["BERG"] }, "Berg")
-}
-
 test "only the year that's asked for is read" {
   text = Ledger { year: 2027, tallies: Map() }.to_text()
   expect read(text, 2027) succeeds
