@@ -11,6 +11,7 @@ import ./building { Building, Household }
 import ./chart
 import ./door { Member, Plan }
 import ./ledger { Carried, Ledger }
+import ./messages { Failure, warn }
 import ./naming { is_same_name }
 import ./rota { Entry, Tally }
 import ./shortfall
@@ -33,8 +34,6 @@ Options is cli.Cli {
   building as "BUILDING", year as "YEAR", keep_until as "--keep-until DATE"
 }
 
-type Failure { message: LogLine }
-
 claim never uses files except [files.read, save]
 claim never uses ledger.read except [read_ledger, save]
 
@@ -56,20 +55,15 @@ fn read_ledger(file: cli.File, source: [u8], year: Int, house: Building) -> Ledg
   }
 
   claim if succeeds and result.building is some(owner) and not is_same_name(owner, house.name) {
-    warn_of_other_building(_, owner, house.name) called
+    warn(:other_building(file, owner, house.name)) called
   }
 
   saved = ledger.read(source, year) catch e { fail Failure { message: "{file}: {e}" } }
   if saved.other_building(house.name) is some(owner) {
-    warn_of_other_building(file, owner, house.name)
+    warn(:other_building(file, owner, house.name))
   }
 
   saved
-}
-
-fn warn_of_other_building(file: cli.File, owner: Str, own: Str) {
-  advice: LogLine = "check that it's the right file"
-  Log.line("laundry-rota: {file} was saved for {owner}, and this is {own}: {advice}")
 }
 
 // The tallies that were carried, if any, and the one that each household starts with.
@@ -97,9 +91,7 @@ fn read_start(carry: cli.File?, house: Building, year: almanac.Year) -> Start {
 
   claim if succeeds and result.carried is some(carried) {
     every household in house.households {
-      if ledger.opens_with_old_tally(household, carried) {
-        warn_of_old_tally(household.name) called
-      }
+      if ledger.opens_with_old_tally(household, carried) { warn(:old_tally(household.name)) called }
     }
   }
 
@@ -108,7 +100,7 @@ fn read_start(carry: cli.File?, house: Building, year: almanac.Year) -> Start {
     every who, household in house.households {
       ledger.is_zero(result.opening[who])
         or ledger.is_up_to_date(result.opening[who], carried)
-        or warn_of_old_tally(household.name) called
+        or warn(:old_tally(household.name)) called
     }
   }
 
@@ -134,69 +126,43 @@ fn read_start(carry: cli.File?, house: Building, year: almanac.Year) -> Start {
 
 fn warn_of_openings(carried: Carried, households: [Household]) {
   claim every household in households {
-    if ledger.opens_with_old_tally(household, carried) { warn_of_old_tally(household.name) called }
+    if ledger.opens_with_old_tally(household, carried) { warn(:old_tally(household.name)) called }
   }
 
   for household in households {
-    if ledger.starts_from_zero(carried, household) { warn_of_newcomer(household.name) }
-    if ledger.starts_from_old_tally(carried, household) { warn_of_old_tally(household.name) }
+    if ledger.starts_from_zero(carried, household) { warn(:no_tally(household.name)) }
+    if ledger.starts_from_old_tally(carried, household) { warn(:old_tally(household.name)) }
   }
 }
 
-fn warn_of_old_tally(name: Str) {
-  Log.line(
-    "laundry-rota: {name} opens with the old tally of a household that wasn't here last year"
-  )
-  Log.line("laundry-rota: to start it level, set its starts_like to a household that was")
+spec fn is_warned_of_stale_tally(name: Text) -> Bool {
+  warn(:stale_tally(name, false)) called or warn(:stale_tally(name, true)) called
 }
 
 fn warn_of_stale_tallies(households: [amendment.Stale]) {
-  claim every household in households { warn_of_stale_tally(household.name, _) called }
+  claim every household in households { is_warned_of_stale_tally(household.name) }
 
-  for household in households { warn_of_stale_tally(household.name, household.is_on_chart) }
-}
-
-fn warn_of_stale_tally(name: Str, needs_new_name: Bool) {
-  renaming: LogLine = if needs_new_name { "give it a new name, and " } else { "" }
-  advice: LogLine = "{renaming}set its starts_like to a household that has stayed"
-  Log.line("laundry-rota: {name} has a stale tally, so it comes first until it has caught up")
-  Log.line("laundry-rota: to start it level, {advice}")
-}
-
-fn warn_of_newcomer(name: Str) {
-  Log.line("laundry-rota: {name} has no tally, so it comes first until it has caught up")
-  Log.line("laundry-rota: to start it level with another household, set its starts_like")
+  for household in households { warn(:stale_tally(household.name, household.is_on_chart)) }
 }
 
 fn warn_of_shortfalls(households: [Household], entries: [Entry]) {
   claim every who, household in households {
-    if shortfall.has_no_session(who, entries) { warn_of_no_session(household.name) called }
+    if shortfall.has_no_session(who, entries) { warn(:no_session(household.name)) called }
   }
 
   claim every who, household in households {
     if shortfall.misses_ordinary_sessions(household, who, entries) {
-      warn_of_no_ordinary_session(household.name) called
+      warn(:no_ordinary_session(household.name)) called
     }
   }
 
   for who, household in households {
     missing = shortfall.of(household, who, entries) else continue
     match missing {
-      :no_session => warn_of_no_session(household.name)
-      :no_ordinary_session => warn_of_no_ordinary_session(household.name)
+      :no_session => warn(:no_session(household.name))
+      :no_ordinary_session => warn(:no_ordinary_session(household.name))
     }
   }
-}
-
-fn warn_of_no_session(name: Str) {
-  advice: LogLine = "check its wishes, and others' regular times"
-  Log.line("laundry-rota: {name} gets no session on this chart: {advice}")
-}
-
-fn warn_of_no_ordinary_session(name: Str) {
-  Log.line(
-    "laundry-rota: {name} gets no ordinary session on this chart, though its wishes allow one"
-  )
 }
 
 // A year may be dealt again, but a slip on the command line mustn't destroy another year's tallies,
@@ -339,7 +305,7 @@ fn amend_year(
     any amendment.amend(posted, _, until, _, _) returned _ {
       every household in house.households {
         if amendment.gets_old_tally(household, posted, until) {
-          warn_of_old_tally(household.name) called
+          warn(:old_tally(household.name)) called
         }
       }
     }
@@ -349,7 +315,7 @@ fn amend_year(
     any amendment.amend(posted, unlisted, until, _, _) returned _ {
       every household in house.households {
         if amendment.gets_stale_tally(household, posted, unlisted, until) {
-          warn_of_stale_tally(household.name, _) called or warn_of_old_tally(household.name) called
+          is_warned_of_stale_tally(household.name) or warn(:old_tally(household.name)) called
         }
       }
     }
@@ -366,13 +332,13 @@ fn amend_year(
   warn_of_stale_tallies(amended.stale)
   prove every household in house.households {
     if amendment.gets_old_tally(household, posted, until) {
-      warn_of_old_tally(household.name) called
+      warn(:old_tally(household.name)) called
     }
   }
 
   prove every household in house.households {
     if amendment.gets_stale_tally(household, posted, saved.unlisted(), until) {
-      warn_of_stale_tally(household.name, _) called or warn_of_old_tally(household.name) called
+      is_warned_of_stale_tally(household.name) or warn(:old_tally(household.name)) called
     }
   }
 
@@ -472,9 +438,9 @@ fn run(options: Options) {
     last read_building returned read
       and identical(read, house)
       and every who, household in house.households {
-        (if shortfall.has_no_session(who, entries) { warn_of_no_session(household.name) called })
+        (if shortfall.has_no_session(who, entries) { warn(:no_session(household.name)) called })
           and if shortfall.misses_ordinary_sessions(household, who, entries) {
-            warn_of_no_ordinary_session(household.name) called
+            warn(:no_ordinary_session(household.name)) called
           }
       }
   }
