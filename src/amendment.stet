@@ -2,7 +2,8 @@
 import time
 import ./building { Household, Label }
 import ./door { Door, Member, Plan }
-import ./ledger { Carried, Unlisted }
+import ./ledger { Carried, Opening, Unlisted }
+import ./messages { Warning }
 import ./naming { is_same_name, name_key }
 import ./rota { Entry, Outcome, Tally }
 import ./times { Hours }
@@ -30,12 +31,7 @@ Mistake is Shown {
   }
 }
 
-// A listed household with a stale tally. One that's on the chart keeps it despite `starts_like`.
-pub data Stale { name: Text, is_on_chart: Bool }
-
-// `from_carried` has the new households that open as they would in a run with --carry. `stale`
-// leaves out those of them that open with an old tally, since they have a warning already.
-pub data Amended { plan: Plan, from_carried: List<Household>, stale: List<Stale> }
+pub data Amended { plan: Plan, warnings: List<Warning> }
 
 pub fn amend(
   chart: Door,
@@ -73,16 +69,7 @@ pub fn amend(
 
   claim if succeeds {
     every household in households {
-      if is_from_carried(household, chart, until) { result.from_carried.has(household) }
-    }
-  }
-
-  claim if succeeds {
-    every household in households {
-      if gets_stale_tally(household, chart, unlisted, until) {
-        gets_old_tally(household, chart, until)
-          or any stale in result.stale { stale.name == household.name }
-      }
+      is_warned(household, result.warnings, chart, unlisted, until)
     }
   }
 
@@ -92,15 +79,14 @@ pub fn amend(
   kept = chart.turns[..kept_count].map(turn => turn.outcome)
   standing = rota.keep(sessions[..kept_count], kept, door.openings(chart.members)).closing
 
-  roster = Roster { chart, until, keys: keys_on_chart(chart, until), standing }
-  members = roster.members_for(households)
+  roster = Roster { chart, unlisted, until, keys: keys_on_chart(chart, until), standing }
+  Seating { members, warnings } = roster.seat_all(households)
   outcomes = renumbered(kept, chart.members, members)
   dealt = rota.redeal(sessions, outcomes, households, door.openings(members))
   check_wishes(dealt.entries[..kept_count], households)
   Amended {
     plan: Plan { carried: chart.carried, members, rota: dealt, is_amended: true },
-    from_carried: households.filter(household => roster.opens_from_carried(household)),
-    stale: households.filter_map(household => roster.stale_tally(household, unlisted)),
+    warnings,
   }
 }
 
@@ -158,75 +144,80 @@ fn keys_on_chart(chart: Door, until: time.Date) -> List<Text?> {
 }
 
 // The households on the saved chart. `standing` has their tallies at the end of `until`.
-type Roster { chart: read Door, until: time.Date, keys: List<Text?>, standing: List<Tally> }
+type Roster {
+  chart: read Door,
+  unlisted: read Unlisted,
+  until: time.Date,
+  keys: List<Text?>,
+  standing: List<Tally>,
+}
   claim door.have_different_names(@chart.members)
   claim are_keys_of(@keys, @chart, @until)
 
 fn Roster.find(self, name: Str) -> Size? { @keys.find(name_key(name)) }
 
-fn Roster.members_for(self, households: [Household]) -> List<Member> {
-  proved require building.have_different_names(households)
-  claim if succeeds { are_seated(result, households, @chart, @until) }
-  claim if succeeds { door.have_different_names(result) }
+// The members of the amended chart, and the warnings about the tallies that they go on from.
+data Seating { members: List<Member>, warnings: List<Warning> }
 
-  var listed = List<Member>()
+fn Roster.seat_all(self, households: [Household]) -> Seating {
+  proved require building.have_different_names(households)
+  claim if succeeds { are_seated(result.members, households, @chart, @until) }
+  claim if succeeds { door.have_different_names(result.members) }
+  claim if succeeds {
+    every household in households {
+      is_warned(household, result.warnings, @chart, @unlisted, @until)
+    }
+  }
+
+  var listed = List<Member>(), warnings = List<Warning>()
   for at, household in households {
     invariant listed.size == at
       and every who in 0..at { is_member_for(listed[who], households[who], @chart, @until) }
+    invariant every who in 0..at {
+      is_warned(households[who], warnings, @chart, @unlisted, @until)
+    }
 
-    listed.push(@member_for(household))
+    Seat { member, warning } = @seat(household)
+    listed.push(member)
+    if warning is some(due) { warnings.push(due) }
   }
 
-  listed + @leavers(households)
+  warnings.sort_by(warning => warning is :stale_tally(_, _))  // Those are printed last.
+  Seating { members: listed + @leavers(households), warnings }
 }
 
-fn Roster.member_for(self, household: Household) -> Member {
-  claim if succeeds { is_member_for(result, household, @chart, @until) }
+data Seat { member: Member, warning: Warning? }
+
+// A household goes on from its own tally on the chart, or else from that of the neighbor on the
+// chart that it starts like, or else from what the year carried.
+fn Roster.seat(self, household: Household) -> Seat {
+  claim if succeeds { is_member_for(result.member, household, @chart, @until) }
+  claim if succeeds {
+    result.warning == warning_for(household, @chart, @unlisted, @until)
+  }
 
   name = household.name
-  if @find(name) is some(own) { return Member { ..@chart.members[own], name } }
-  if household.starts_like is some(other) and @find(other) is some(like) {
-    return Member { name, opening: @standing[like], is_added: true }
+  if @find(name) is some(own) {
+    warning: Warning? = if @is_stale(name) { :stale_tally(name, true) } else { none }
+    return Seat { member: Member { ..@chart.members[own], name }, warning }
   }
 
-  opening = ledger.opening_tally(@chart.carried else Carried {}, household)
-  Member { name, opening, is_added: true }
-}
-
-fn Roster.opens_from_carried(self, household: Household) -> Bool {
-  claim result == is_from_carried(household, @chart, @until)
-
-  @find(household.name) is none
-    and not (household.starts_like is some(other) and @find(other) is not none)
-}
-
-fn Roster.stale_tally(self, household: Household, unlisted: Unlisted) -> Stale? {
-  claim (result is not none)
-    == (gets_stale_tally(household, @chart, unlisted, @until)
-      and not gets_old_tally(household, @chart, @until))
-  claim if result is some(stale) { stale.name == household.name }
-
-  owner = try @tally_owner(household)
-  if not unlisted.has(owner) or @is_named_lately(owner) { return none }
-  Stale { name: household.name, is_on_chart: @find(household.name) is not none }
-}
-
-// Returns whose tally the household goes on from, or none if it opens from zero or an old one.
-fn Roster.tally_owner(self, household: Household) -> Text? {
-  claim if goes_on_from(household, @chart, @until) is some(owner)
-      and not gets_old_tally(household, @chart, @until) {
-    result == owner
+  opening = if household.starts_like is some(other) and @find(other) is some(neighbor) {
+    Opening { tally: @standing[neighbor], owner: other, warning: none }
   } else {
-    result is none
+    ledger.opening_of(@chart.carried else Carried {}, household)
   }
 
-  if @find(household.name) is not none { return household.name }
-  if household.starts_like is some(other) and @find(other) is not none { return other }
+  // A tally that's both old and stale only gets the warning for an old one.
+  is_stale = opening.warning is none and opening.owner is some(owner) and @is_stale(owner)
+  Seat {
+    member: Member { name, opening: opening.tally, is_added: true },
+    warning: if is_stale { :stale_tally(name, false) } else { opening.warning },
+  }
+}
 
-  carried = try @chart.carried
-  owner = ledger.tally_name(carried, household)
-  has_tally = ledger.find_tally(carried, owner) is not none
-  if has_tally and not ledger.has_old_tally(carried, owner) { owner } else { none }
+fn Roster.is_stale(self, owner: Str) -> Bool {
+  @unlisted.has(owner) and not @is_named_lately(owner)
 }
 
 fn Roster.is_named_lately(self, name: Str) -> Bool {
@@ -331,7 +322,7 @@ spec fn are_keys_of(keys: [Text?], chart: Door, until: time.Date) -> Bool {
   }
 }
 
-pub spec fn is_from_carried(household: Household, chart: Door, until: time.Date) -> Bool {
+spec fn is_from_carried(household: Household, chart: Door, until: time.Date) -> Bool {
   not has_name_on_chart(household.name, chart, until)
     and not (household.starts_like is some(other) and has_name_on_chart(other, chart, until))
 }
@@ -369,10 +360,32 @@ spec fn goes_on_from(household: Household, chart: Door, until: time.Date) -> Lab
   (own, other) = (household.name, household.starts_like else household.name)
   if has_name_on_chart(own, chart, until) { return own }
   if has_name_on_chart(other, chart, until) { return other }
+  ledger.tally_owner(household, try chart.carried)
+}
 
-  carried = try chart.carried
-  owner = if ledger.stays(household, carried) { own } else { other }
-  if ledger.has_tally(owner, carried.tallies) { owner } else { none }
+pub spec fn warning_for(
+  household: Household,
+  chart: Door,
+  unlisted: Unlisted,
+  until: time.Date,
+) -> Warning? {
+  name = household.name
+  if gets_old_tally(household, chart, until) { return :old_tally(name) }
+  if gets_stale_tally(household, chart, unlisted, until) {
+    return :stale_tally(name, has_name_on_chart(name, chart, until))
+  }
+
+  if goes_on_from(household, chart, until) is none { :no_tally(name) } else { none }
+}
+
+spec fn is_warned(
+  household: Household,
+  warnings: [Warning],
+  chart: Door,
+  unlisted: Unlisted,
+  until: time.Date,
+) -> Bool {
+  if warning_for(household, chart, unlisted, until) is some(warning) { warnings.has(warning) }
 }
 
 spec fn is_member_for(member: Member, household: Household, chart: Door, until: time.Date) -> Bool {

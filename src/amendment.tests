@@ -15,15 +15,10 @@ fn sessions_in(house: Building) -> List<Session> {
 }
 
 // The building is kept, since a plan is saved along with it.
-data Dealt {
-  house: Building,
-  plan: Plan,
-  from_carried: List<Household> = [],
-  stale: List<Stale> = [],
-}
+data Dealt { house: Building, plan: Plan, warnings: List<Warning> = [] }
 
 fn fresh(house: Building, carried: Carried? = none) -> Dealt {
-  opening = ledger.opening(carried else Carried {}, house.households)
+  opening = ledger.openings(carried else Carried {}, house.households).tallies
   members = List.filled_by(opening.size, who => Member {
     name: house.households[who].name,
     opening: opening[who],
@@ -40,9 +35,9 @@ fn Dealt.saved(self) -> ledger.Ledger { @plan.to_ledger(2027, @house.name, @hous
 fn Dealt.amended(self, until_day: Int, house: Building) -> Dealt {
   until = day_at("2027-01-{until_day.zero_pad(2)}").date
   saved = ledger.read(@saved().to_text(), 2027)
-  Amended { plan, from_carried, stale } =
+  Amended { plan, warnings } =
     amend(door.chart_of(saved), saved.unlisted(), until, sessions_in(house), house.households)
-  Dealt { house, plan, from_carried, stale }
+  Dealt { house, plan, warnings }
 }
 
 fn Dealt.chart(self) -> Text {
@@ -128,7 +123,7 @@ test "households that leave keep their sessions and their order, and are old nex
 
   back = third.amended(9, house_of(named("D") + "," + like("B", "D"), tuesday_leak))
   expect back.counts() == "D 0-2, B 0-2, A 0-2, C 0-2"
-  expect back.saved().absent == ["A", "C"] and back.from_carried == []
+  expect back.saved().absent == ["A", "C"] and back.warnings == []
 }
 
 test "a newcomer starts like a leaver as it stands at the end of the date, with what it's owed" {
@@ -137,7 +132,7 @@ test "a newcomer starts like a leaver as it stands at the end of the date, with 
   expect moved.chart() == "A (B) A B N+ A N A N"
   expect moved.counts() == "A 0-4, N 1-4, B 0-1"
   expect moved.plan.members[1].opening == moved.plan.rota.closing[2]
-  expect moved.from_carried == []
+  expect moved.warnings == []
 }
 
 test "any other newcomer opens from what the year carried" {
@@ -154,7 +149,7 @@ test "any other newcomer opens from what the year carried" {
   households = [like("A", "G"), named("g"), like("H", "A"), like("N", "H"), named("Z")]
   added = first.amended(12, house_of(households.join(",")))
   expect added.counts() == "A 5-14, g 3-3, H 14-14, N 4-4, Z 0-0"
-  expect added.from_carried.map(household => "{household.name}") == ["g", "N", "Z"]
+  expect added.warnings == [:old_tally("g"), :no_tally("Z"), :stale_tally("N", false)]
   expect added.saved().is_carried
 
   // They're named in no session, so taking them out again leaves no trace.
@@ -182,7 +177,7 @@ test "an added household is only kept once a kept session names it" {
   // Its one kept session is lost, but that still names it.
   friday_leak = `{"dates":"2027-01-08","reason":"Leak"}`
   named_once = added.amended(8, house_of(named("AB") + "," + like("X", "A"), friday_leak))
-  expect named_once.plan.members[2].opening == Tally {} and named_once.from_carried == []
+  expect named_once.plan.members[2].opening == Tally {} and named_once.warnings == []
   expect named_once.amended(8, first.house).plan.names() == ["A", "B", "X"]
   expect named_once.amended(8, first.house).amended(7, first.house) fails Mistake.early_move("X", _)
   expect named_once.amended(7, first.house).chart() == first.chart()

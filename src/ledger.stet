@@ -3,6 +3,7 @@ import json { Json }
 import ./almanac { Year }
 import ./building { Household, Label }
 import ./door { Door }
+import ./messages { Warning }
 import ./naming { is_same_name, name_key }
 import ./rota { Count, Tally }
 import ./spellings { is_marked_absent, stands_for }
@@ -33,7 +34,7 @@ pub fn Ledger.unlisted(self) -> Unlisted { Unlisted { year_end: @carried() } }
 pub fn Unlisted.has(self, name: Str) -> Bool {
   claim result == is_unlisted(name, self)
 
-  has_old_tally(@year_end, name)
+  spellings.find(@year_end, name) is some(spelling) and spelling.is_absent
 }
 
 pub spec fn is_unlisted(name: Str, unlisted: Unlisted) -> Bool { is_old(name, unlisted.year_end) }
@@ -122,22 +123,76 @@ pub proof fn reads_back(saved: Ledger) {
   claim if saved.to_text() returns text { read(text, saved.year) == saved }
 }
 
-// Returns the tally that each household starts the year with.
-pub fn opening(carried: Carried, households: [Household]) -> List<Tally> {
-  claim fails == any household in households {
-    not stays(household, carried)
-      and household.starts_like is some(other)
-      and not has_tally(other, carried.tallies)
+// The tally that each household starts the year with, and the warnings about those.
+pub data Openings { tallies: List<Tally>, warnings: List<Warning> }
+
+pub fn openings(carried: Carried, households: [Household]) -> Openings {
+  claim fails == any household in households { has_nobody_to_start_like(household, carried) }
+  claim if succeeds {
+    result.tallies.size == households.size
+      and every who, household in households { opens_with(result.tallies[who], household, carried) }
   }
 
   claim if succeeds {
-    result.size == households.size
-      and every who, household in households { opens_with(result[who], household, carried) }
+    every household in households {
+      if opens_with_old_tally(household, carried) {
+        result.warnings.has(:old_tally(household.name))
+      }
+    }
   }
 
-  var tallies = List<Tally>()
-  for household in households { tallies.push(opening_tally(carried, household)) }
-  tallies
+  var tallies = List<Tally>(), warnings = List<Warning>()
+  for household in households {
+    Opening { tally, warning, .. } = opening_of(carried, household)
+    tallies.push(tally)
+    if warning is some(due) { warnings.push(due) }
+  }
+
+  Openings { tallies, warnings }
+}
+
+// A household's first tally of the year, and whose it was. Zero has no owner.
+pub data Opening { tally: Tally, owner: Label?, warning: Warning? }
+
+pub fn opening_of(carried: Carried, household: Household) -> Opening {
+  claim fails == has_nobody_to_start_like(household, carried)
+  claim if succeeds {
+    opens_with(result.tally, household, carried) and result.owner == tally_owner(household, carried)
+  }
+
+  claim if succeeds {
+    if opens_with_old_tally(household, carried) {
+      result.warning == :old_tally(household.name)
+    } else if not has_tally(household.name, carried.tallies) and household.starts_like is none {
+      result.warning == :no_tally(household.name)
+    } else {
+      result.warning is none
+    }
+  }
+
+  name = household.name
+  var owner = name, found = spellings.find(carried, name)
+  is_staying = found is some(own) and not own.is_absent
+  if not is_staying and household.starts_like is some(other) {
+    owner = other
+    found = spellings.find(carried, other) else fail Mistake.nobody_to_start_like(name, other)
+  }
+
+  spelling = found else return Opening { tally: Tally {}, owner: none, warning: :no_tally(name) }
+  warning: Warning? = if spelling.is_absent { :old_tally(name) } else { none }
+  Opening { tally: carried.tallies[spelling.text], owner, warning }
+}
+
+spec fn has_nobody_to_start_like(household: Household, carried: Carried) -> Bool {
+  not stays(household, carried)
+    and household.starts_like is some(other)
+    and not has_tally(other, carried.tallies)
+}
+
+pub spec fn tally_owner(household: Household, carried: Carried) -> Label? {
+  own = household.name
+  owner = if stays(household, carried) { own } else { household.starts_like else own }
+  if has_tally(owner, carried.tallies) { owner } else { none }
 }
 
 // A household that stays keeps its tally. Any other takes that of the one that it starts like, or
@@ -194,51 +249,6 @@ pub spec fn is_zero(tally: Tally) -> Bool {
     and tally.missed is none
 }
 
-pub fn opening_tally(carried: Carried, household: Household) -> Tally {
-  claim if succeeds { opens_with(result, household, carried) }
-
-  name = tally_name(carried, household)
-  if find_tally(carried, name) is some(tally) { return tally }
-  if household.starts_like is some(other) {
-    fail Mistake.nobody_to_start_like(household.name, other)
-  }
-
-  Tally {}
-}
-
-// Returns the name whose tally the household opens with. There may be no such tally.
-pub fn tally_name(carried: Carried, household: Household) -> Text {
-  own = household.name
-  other = household.starts_like else return own
-  if find_tally(carried, own) is none or has_old_tally(carried, own) { other } else { own }
-}
-
-pub fn has_old_tally(carried: Carried, name: Str) -> Bool {
-  claim result == is_old(name, carried)
-
-  spellings.find(carried, name) is some(spelling) and spelling.is_absent
-}
-
-pub fn find_tally(carried: Carried, name: Str) -> Tally? {
-  claim (result is not none) == has_tally(name, carried.tallies)
-  claim if result is some(tally) { is_tally_of(tally, name, carried) }
-
-  spelling = try spellings.find(carried, name)
-  carried.tallies.get(spelling.text)
-}
-
-pub fn starts_from_zero(carried: Carried, household: Household) -> Bool {
-  claim result == (not has_tally(household.name, carried.tallies) and household.starts_like is none)
-
-  find_tally(carried, household.name) is none and household.starts_like is none
-}
-
-pub fn starts_from_old_tally(carried: Carried, household: Household) -> Bool {
-  claim result == opens_with_old_tally(household, carried)
-
-  has_old_tally(carried, tally_name(carried, household))
-}
-
 pub proof fn no_old_tally_is_missed(carried: Carried, household: Household, tally: Tally) {
   require opens_with(tally, household, carried)
   claim is_zero(tally) or is_up_to_date(tally, carried) or opens_with_old_tally(household, carried)
@@ -285,7 +295,7 @@ pub fn updated(carried: Map<Text, Tally>, names: [Text], closing: [Tally]) -> Ma
 // Whatever was carried, next year opens with exactly what this year closed with.
 pub proof fn carries_exactly(carried: Carried, households: [Household], closing: [Tally]) {
   require closing.size == households.size, building.have_different_names(households)
-  claim opening(handed_on(carried, households, closing), households) == closing
+  claim openings(handed_on(carried, households, closing), households).tallies == closing
 }
 
 // That holds for a household that stays, whoever else comes and goes, and whatever it starts like.
@@ -300,7 +310,7 @@ pub proof fn staying_keeps_the_tally(
   require closing.size == households.size, building.have_different_names(households)
   require 0 <= me < households.size, 0 <= next_me < next_households.size
   require is_same_name(households[me].name, next_households[next_me].name)
-  claim if opening(handed_on(carried, households, closing), next_households) returns tallies {
-    identical(tallies[next_me], closing[me])
+  claim if openings(handed_on(carried, households, closing), next_households) returns next {
+    identical(next.tallies[next_me], closing[me])
   }
 }

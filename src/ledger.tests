@@ -6,7 +6,8 @@ fn carried_of(tallies: Map<Text, Tally>) -> Carried { Carried { tallies } }
 test "tallies follow the name, and outlast a year away" {
   households = [Household { name: "Ek" }, Household { name: "New" }]
   carried: Map<Text, Tally> = Map.of_pairs([("Gone", with_evenings(5)), ("Ek", with_evenings(7))])
-  expect opening(carried_of(carried), households) == [with_evenings(7), with_evenings(0)]
+  expect openings(carried_of(carried), households)
+    == Openings { tallies: [with_evenings(7), with_evenings(0)], warnings: [:no_tally("New")] }
 
   after = updated(carried, ["Ek", "New"], [with_evenings(9), with_evenings(3)])
   expect after.map((name, tally) => "{name} {tally.popular.had}").join(", ")
@@ -41,11 +42,11 @@ test "a count that would overflow is refused" {
 test "a newcomer can start like another household, until it has a tally of its own" {
   households = [Household { name: "New", starts_like: "Ek" }]
   var carried: Map<Text, Tally> = Map.of_pairs([("Berg", with_evenings(5))])
-  expect opening(carried_of(carried), households) fails Mistake.nobody_to_start_like("New", "Ek")
+  expect openings(carried_of(carried), households) fails Mistake.nobody_to_start_like("New", "Ek")
   carried["Ek"] = with_evenings(7)
-  expect opening(carried_of(carried), households) == [with_evenings(7)]
+  expect openings(carried_of(carried), households).tallies == [with_evenings(7)]
   carried["New"] = with_evenings(30)
-  expect opening(carried_of(carried), households) == [with_evenings(30)]
+  expect openings(carried_of(carried), households).tallies == [with_evenings(30)]
 }
 
 test "starting like a household copies all of its tally, even if it has left" {
@@ -57,7 +58,7 @@ test "starting like a household copies all of its tally, even if it has left" {
   }
 
   households = [Household { name: "New", starts_like: "Gone" }]
-  expect opening(carried_of(Map.of_pairs([("Gone", gone)])), households) == [gone]
+  expect openings(carried_of(Map.of_pairs([("Gone", gone)])), households).tallies == [gone]
 }
 
 test "starts_like replaces an old tally, and what it was owed, however the names are typed" {
@@ -72,22 +73,23 @@ test "starts_like replaces an old tally, and what it was owed, however the names
     Household { name, starts_like: "left" },
     Household { name, starts_like: "gone" },
   ]
-  expect opening(carried, back) == [owed, with_evenings(9), with_evenings(3), owed]
-  expect back.map(household => starts_from_old_tally(carried, household))
-    == [true, false, true, true]
-  expect opening(carried, [
+  expect openings(carried, back).tallies == [owed, with_evenings(9), with_evenings(3), owed]
+  old_tally = Warning.old_tally(name)
+  expect back.map(household => opening_of(carried, household).warning)
+    == [old_tally, none, old_tally, old_tally]
+  expect openings(carried, [
     Household { name, starts_like: "Nobody" },
   ]) fails Mistake.nobody_to_start_like(_, "Nobody")
 
   staying = Household { name: "EK", starts_like: each("Gone", "Nobody") }
-  expect opening(carried, [staying]) == [with_evenings(9)]
-  expect not starts_from_old_tally(carried, staying)
+  expect openings(carried, [staying]).tallies == [with_evenings(9)]
+  expect openings(carried, [staying]).warnings == []
 }
 
 test "a newcomer can't start like itself, or like another newcomer" {
   other = each("New", "Newer")
   households = [Household { name: "Newer" }, Household { name: "New", starts_like: other }]
-  expect opening(carried_of(Map()), households) fails Mistake.nobody_to_start_like("New", _)
+  expect openings(carried_of(Map()), households) fails Mistake.nobody_to_start_like("New", _)
 }
 
 fn deal_days(house: building.Building, days: [almanac.Day], tallies: [Tally]) -> rota.Rota {
@@ -122,12 +124,12 @@ test "saving and carrying at New Year deals the same as going straight on" (
   closure = `{"reason":"Leak","dates":"` + "2026-12-{closed_from}..{closed_until}" + `"}`
   house = building.read(building_file(four_a_day, households.join(","), closure))
   (december, january) = (days_from("2026-12-11", 21), days_from("2027-01-01", 21))
-  zeros = opening(carried_of(Map()), house.households)
+  zeros = openings(carried_of(Map()), house.households).tallies
 
   first = deal_days(house, december, zeros)
   Carried { tallies, absent } = handed_on(Carried {}, house.households, first.closing)
   text = Ledger { year: 2026, tallies, absent }.to_text()
-  second = deal_days(house, january, opening(read(text, 2026).carried(), house.households))
+  second = deal_days(house, january, openings(read(text, 2026).carried(), house.households).tallies)
 
   straight = deal_days(house, december + january, zeros)
   expect first.entries + second.entries == straight.entries and second.closing == straight.closing
@@ -151,6 +153,10 @@ fn typed(letter: Letter, choice: u8) -> Text {
   ways[choice % ways.size]
 }
 
+fn opening_as(name: Str, carried: Carried) -> Opening {
+  opening_of(carried, Household { name: Label.of(name) else panic("it's made of letters") })
+}
+
 test "a tally follows every spelling of its name, and no other name" (
   typings: Typings,
   last_letter: Letter,
@@ -158,9 +164,10 @@ test "a tally follows every spelling of its name, and no other name" (
   spelling = typings.map(typing => typed(typing.letter, typing.first)).join("")
   carried = carried_of(Map.of_pairs([(spelling, with_evenings(7))]))
   var retyped = typings.map(typing => typed(typing.letter, typing.second))
-  expect find_tally(carried, retyped.join("")) == with_evenings(7)
+  expect opening_as(retyped.join(""), carried).tally == with_evenings(7)
 
   last = typings.size - 1
   retyped[last] = typed(last_letter, typings[last].second)
-  expect (find_tally(carried, retyped.join("")) is none) == (last_letter != typings[last].letter)
+  expect (opening_as(retyped.join(""), carried).owner is none)
+    == (last_letter != typings[last].letter)
 }

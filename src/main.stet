@@ -10,8 +10,8 @@ import ./amendment
 import ./building { Building, Household }
 import ./chart
 import ./door { Member, Plan }
-import ./ledger { Carried, Ledger }
-import ./messages { Failure, warn }
+import ./ledger { Carried, Ledger, Openings }
+import ./messages { Failure, warn, warn_of_each }
 import ./naming { is_same_name }
 import ./rota { Entry, Tally }
 import ./shortfall
@@ -55,12 +55,12 @@ fn read_ledger(file: cli.File, source: [u8], year: Int, house: Building) -> Ledg
   }
 
   claim if succeeds and result.building is some(owner) and not is_same_name(owner, house.name) {
-    warn(:other_building(file, owner, house.name)) called
+    warn(:other_building(messages.name_of(file), owner, house.name)) called
   }
 
   saved = ledger.read(source, year) catch e { fail Failure { message: "{file}: {e}" } }
   if saved.other_building(house.name) is some(owner) {
-    warn(:other_building(file, owner, house.name))
+    warn(:other_building(messages.name_of(file), owner, house.name))
   }
 
   saved
@@ -108,7 +108,7 @@ fn read_start(carry: cli.File?, house: Building, year: almanac.Year) -> Start {
     else return Start { carried: none, opening: List.filled(house.households.size, Tally {}) }
   source = io.read(file.path()) catch e { fail Failure { message: "{e}" } }
   carried = read_ledger(file, source, year - 1, house).carried()
-  opening = ledger.opening(carried, house.households) catch e {
+  Openings { tallies: opening, warnings } = ledger.openings(carried, house.households) catch e {
     fail Failure { message: "{file}: {e}" }
   }
 
@@ -120,29 +120,12 @@ fn read_start(carry: cli.File?, house: Building, year: almanac.Year) -> Start {
     ledger.no_old_tally_is_missed(carried, household, opening[who])
   }
 
-  warn_of_openings(carried, house.households)
+  warn_of_each(warnings)
   Start { carried, opening }
-}
-
-fn warn_of_openings(carried: Carried, households: [Household]) {
-  claim every household in households {
-    if ledger.opens_with_old_tally(household, carried) { warn(:old_tally(household.name)) called }
-  }
-
-  for household in households {
-    if ledger.starts_from_zero(carried, household) { warn(:no_tally(household.name)) }
-    if ledger.starts_from_old_tally(carried, household) { warn(:old_tally(household.name)) }
-  }
 }
 
 spec fn is_warned_of_stale_tally(name: Text) -> Bool {
   warn(:stale_tally(name, false)) called or warn(:stale_tally(name, true)) called
-}
-
-fn warn_of_stale_tallies(households: [amendment.Stale]) {
-  claim every household in households { is_warned_of_stale_tally(household.name) }
-
-  for household in households { warn(:stale_tally(household.name, household.is_on_chart)) }
 }
 
 fn warn_of_shortfalls(households: [Household], entries: [Entry]) {
@@ -328,20 +311,7 @@ fn amend_year(
     fail Failure { message: "{file}: {e}" }
   }
 
-  warn_of_openings(posted.carried else Carried {}, amended.from_carried)
-  warn_of_stale_tallies(amended.stale)
-  prove every household in house.households {
-    if amendment.gets_old_tally(household, posted, until) {
-      warn(:old_tally(household.name)) called
-    }
-  }
-
-  prove every household in house.households {
-    if amendment.gets_stale_tally(household, posted, saved.unlisted(), until) {
-      is_warned_of_stale_tally(household.name) or warn(:old_tally(household.name)) called
-    }
-  }
-
+  warn_of_each(amended.warnings)
   amended.plan
 }
 

@@ -5,12 +5,15 @@ pub data Failure { message: LogLine }
 
 // All but the first are about the household that they name.
 pub type Warning =
-  | other_building(file: cli.File, owner: Text, own: Text)
+  | other_building(file: LogLine, owner: Text, own: Text)
   | no_tally(Text)
   | old_tally(Text)
   | stale_tally(name: Text, needs_new_name: Bool)
   | no_session(Text)
   | no_ordinary_session(Text)
+
+// A file's name is only put in quotes if it has to be, unlike other text.
+pub fn name_of(file: cli.File) -> LogLine { "{file}" }
 
 pub fn warn_of_each(warnings: [Warning]) {
   claim every warning in warnings { warn(warning) called }

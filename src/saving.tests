@@ -180,6 +180,15 @@ test "a renamed building is warned, and can go on in a new file" with scenarios 
   })
 }
 
+test "that warning names the file as it was typed" with scenarios {
+  with_sample(() => {
+    _ = run_command("in 2027 --save ö.json")
+    write_sample([as_eken])
+    expect run_command("in 2028 --carry ö.json").stderr
+      .starts_with("laundry-rota: ö.json was saved")
+  })
+}
+
 test "any run replaces a file under the same name or none, and no other" with scenarios {
   with_tool(() => {
     _ = run_command("in 2026 --save last")

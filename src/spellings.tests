@@ -1,15 +1,16 @@
 import server/scenarios { read_file, run_command, write_file }
 import ./building { Household }
 import ./command { after_a_year_away, expect_amendment_refused, expect_warnings }
-import ./ledger { has_old_tally, opening, starts_from_old_tally, updated }
+import ./ledger { openings, updated }
 import ./main { with_tool }
 import ./samples { building_file, evenings, named, with_evenings }
 
 test "of several spellings the exact one counts, or else the last, and only this year's is kept" {
   carried = Carried { tallies: Map.of_pairs([("Ek", with_evenings(5)), ("ek", with_evenings(7))]) }
-  expect opening(carried, [Household { name: "Ek" }]) == [with_evenings(5)]
-  expect opening(carried, [Household { name: "EK" }]) == [with_evenings(7)]
-  expect opening(carried, [Household { name: "New", starts_like: "EK" }]) == [with_evenings(7)]
+  expect openings(carried, [Household { name: "Ek" }]).tallies == [with_evenings(5)]
+  expect openings(carried, [Household { name: "EK" }]).tallies == [with_evenings(7)]
+  expect openings(carried, [Household { name: "New", starts_like: "EK" }]).tallies
+    == [with_evenings(7)]
   expect updated(carried.tallies, ["EK"], [with_evenings(9)]).keys() == ["EK"]
 }
 
@@ -19,11 +20,11 @@ test "of several spellings, one that was listed comes before one that was absent
   (absentee, had) = each(("Ek", 7), ("ek", 5))
   carried = Carried { tallies, absent: [absentee] }
   household = Household { name: each("Ek", "ek", "EK"), starts_like: "Berg" }
-  expect opening(carried, [household]) == [with_evenings(had)]
-  expect not starts_from_old_tally(carried, household)
+  expect openings(carried, [household]).tallies == [with_evenings(had)]
+  expect openings(carried, [household]).warnings == []
 
-  expect has_old_tally(Carried { tallies, absent: ["Ek", "ek"] }, household.name)
-  expect has_old_tally(Carried { tallies, absent: ["BERG"] }, "Berg")
+  expect find(Carried { tallies, absent: ["Ek", "ek"] }, household.name)?.is_absent == true
+  expect find(Carried { tallies, absent: ["BERG"] }, "Berg")?.is_absent == true
 }
 
 // Makes the file what an earlier version saved, with A and B as two spellings of one name.
