@@ -6,14 +6,14 @@ import io
 import json
 import time
 import ./almanac
-import ./amendment
-import ./building { Building, Household }
+import ./building { Building }
 import ./chart
-import ./door { Member, Plan }
-import ./ledger { Carried, Ledger, Openings }
-import ./messages { Failure, warn, warn_of_each }
+import ./door { Plan }
+import ./ledger { Ledger }
+import ./messages { Failure, warn }
 import ./naming { is_same_name }
-import ./rota { Entry, Tally }
+import ./planning { Original, amend_year, deal_year }
+import ./rota
 import ./shortfall
 import ./timetable { Session }
 
@@ -35,7 +35,7 @@ Options is cli.Cli {
 }
 
 claim never uses files except [files.read, save]
-claim never uses ledger.read except [read_ledger, save]
+claim never uses ledger.read except [planning.read_ledger, save]
 
 fn read_building(file: cli.File) -> Building {
   claim if succeeds {
@@ -46,106 +46,6 @@ fn read_building(file: cli.File) -> Building {
 
   source = io.read(file.path()) catch e { fail Failure { message: "{e}" } }
   building.read(source) catch e { fail Failure { message: "{file}: {e}" } }
-}
-
-// Another building's name is only a warning here, so that a renamed building can go on.
-fn read_ledger(file: cli.File, source: [u8], year: Int, house: Building) -> Ledger {
-  claim if succeeds {
-    ledger.read(source, year) returns saved and identical(result, saved)
-  }
-
-  claim if succeeds and result.building is some(owner) and not is_same_name(owner, house.name) {
-    warn(:other_building(messages.name_of(file), owner, house.name)) called
-  }
-
-  saved = ledger.read(source, year) catch e { fail Failure { message: "{file}: {e}" } }
-  if saved.other_building(house.name) is some(owner) {
-    warn(:other_building(messages.name_of(file), owner, house.name))
-  }
-
-  saved
-}
-
-// The tallies that were carried, if any, and the one that each household starts with.
-data Start { carried: Carried?, opening: List<Tally> }
-
-fn read_start(carry: cli.File?, house: Building, year: almanac.Year) -> Start {
-  claim if succeeds { result.opening.size == house.households.size }
-  claim if succeeds and carry is none {
-    result.carried is none and every tally in result.opening { ledger.is_zero(tally) }
-  }
-
-  claim if succeeds and carry is some(file) {
-    any io.read(path, _) returned source {
-      path == file.path()
-        and ledger.read(source, year - 1) returns saved
-        and identical(result.carried, saved.carried())
-    }
-  }
-
-  claim if succeeds and result.carried is some(carried) {
-    every who, household in house.households {
-      ledger.opens_with(result.opening[who], household, carried)
-    }
-  }
-
-  claim if succeeds and result.carried is some(carried) {
-    every household in house.households {
-      if ledger.opens_with_old_tally(household, carried) { warn(:old_tally(household.name)) called }
-    }
-  }
-
-  // However the tally was chosen, nobody opens with an old one unless the caretaker is warned.
-  claim if succeeds and result.carried is some(carried) {
-    every who, household in house.households {
-      ledger.is_zero(result.opening[who])
-        or ledger.is_up_to_date(result.opening[who], carried)
-        or warn(:old_tally(household.name)) called
-    }
-  }
-
-  file = carry
-    else return Start { carried: none, opening: List.filled(house.households.size, Tally {}) }
-  source = io.read(file.path()) catch e { fail Failure { message: "{e}" } }
-  carried = read_ledger(file, source, year - 1, house).carried()
-  Openings { tallies: opening, warnings } = ledger.openings(carried, house.households) catch e {
-    fail Failure { message: "{file}: {e}" }
-  }
-
-  prove every who, household in house.households {
-    ledger.is_zero(opening[who])
-      or ledger.is_up_to_date(opening[who], carried)
-      or ledger.opens_with_old_tally(household, carried)
-  } by {
-    ledger.no_old_tally_is_missed(carried, household, opening[who])
-  }
-
-  warn_of_each(warnings)
-  Start { carried, opening }
-}
-
-spec fn is_warned_of_stale_tally(name: Text) -> Bool {
-  warn(:stale_tally(name, false)) called or warn(:stale_tally(name, true)) called
-}
-
-fn warn_of_shortfalls(households: [Household], entries: [Entry]) {
-  claim every who, household in households {
-    if shortfall.has_no_session(who, entries) { warn(:no_session(household.name)) called }
-  }
-
-  claim every who, household in households {
-    if shortfall.misses_ordinary_sessions(household, who, entries) {
-      warn(:no_ordinary_session(household.name)) called
-    }
-  }
-
-  for who, household in households {
-    missing = shortfall.of(household, who, entries) else continue
-    match missing {
-      :no_session => warn(:no_session(household.name))
-      :no_ordinary_session => warn(:no_ordinary_session(household.name))
-    }
-  }
 }
 
 // A year may be dealt again, but a slip on the command line mustn't destroy another year's tallies,
@@ -202,46 +102,6 @@ fn save(path: Path, tallies: Ledger, original: Original?) {
   }
 }
 
-fn deal_year(options: Options, house: Building, sessions: [Session]) -> Plan {
-  claim before read_start(carry, read, year) {
-    identical(carry, options.carry) and year == options.year and identical(read, house)
-  }
-
-  claim before rota.deal(given, households, opening) {
-    given == sessions
-      and households == house.households
-      and last read_start returned start
-      and identical(start.opening, opening)
-  }
-
-  claim if succeeds {
-    last read_start returned start
-      and last rota.deal returned dealt
-      and identical(result.rota, dealt)
-      and identical(result.carried, start.carried)
-      and identical(door.openings(result.members), start.opening)
-      and result.lists(house.households)
-  }
-
-  claim if succeeds {
-    (result.carried is not none) == (options.carry is not none) and not result.is_amended
-  }
-
-  claim if succeeds { door.have_different_names(result.members) }
-  claim rota.deal.calls.size <= 1
-
-  Start { carried, opening } = read_start(options.carry, house, options.year)
-  members = List.filled_by(opening.size, who => Member {
-    name: house.households[who].name,
-    opening: opening[who],
-  })
-
-  Plan { carried, members, rota: rota.deal(sessions, house.households, opening) }
-}
-
-// The file that's being amended, as it was read.
-data Original { file: cli.File, source: List<u8>, until: time.Date }
-
 fn read_original(options: Options) -> Original? {
   claim if succeeds { (result is not none) == (options.amend is not none) }
   claim if succeeds and result is some(original) {
@@ -257,69 +117,15 @@ fn read_original(options: Options) -> Original? {
   Original { file, source, until }
 }
 
-fn amend_year(
-  original: Original,
-  year: almanac.Year,
-  house: Building,
-  sessions: [Session],
-) -> Plan {
-  proved require timetable.are_in_order(sessions)
-  claim rota.deal.calls.size <= 1
-  claim before amendment.amend(posted, unlisted, until, given, households) {
-    until == original.until
-      and given == sessions
-      and households == house.households
-      and ledger.read(original.source, year) returns read
-      and identical(read.door, posted)
-      and identical(read.unlisted(), unlisted)
-  }
-
-  claim if succeeds {
-    last amendment.amend returned amended
-      and identical(result, amended.plan)
-      and result.lists(house.households)
-  }
-
-  claim if succeeds {
-    result.is_amended and door.have_different_names(result.members)
-  }
-
-  claim if succeeds {
-    any amendment.amend(posted, _, until, _, _) returned _ {
-      every household in house.households {
-        if amendment.gets_old_tally(household, posted, until) {
-          warn(:old_tally(household.name)) called
-        }
-      }
-    }
-  }
-
-  claim if succeeds {
-    any amendment.amend(posted, unlisted, until, _, _) returned _ {
-      every household in house.households {
-        if amendment.gets_stale_tally(household, posted, unlisted, until) {
-          is_warned_of_stale_tally(household.name) or warn(:old_tally(household.name)) called
-        }
-      }
-    }
-  }
-
-  Original { file, source, until } = original
-  saved = read_ledger(file, source, year, house)
-  posted = door.chart_of(saved) catch e { fail Failure { message: "{file}: {e}" } }
-  amended = amendment.amend(posted, saved.unlisted(), until, sessions, house.households) catch e {
-    fail Failure { message: "{file}: {e}" }
-  }
-
-  warn_of_each(amended.warnings)
-  amended.plan
-}
-
 fn plan_year(options: Options, original: Original?, house: Building, sessions: [Session]) -> Plan {
   proved require timetable.are_in_order(sessions)
   claim rota.deal.calls.size <= 1
-  claim before deal_year(asked, read, given) {
-    original is none and identical(asked, options) and identical(read, house) and given == sessions
+  claim before deal_year(carry, year, read, given) {
+    original is none
+      and identical(carry, options.carry)
+      and year == options.year
+      and identical(read, house)
+      and given == sessions
   }
 
   claim before amend_year(amended, year, read, given) {
@@ -344,7 +150,7 @@ fn plan_year(options: Options, original: Original?, house: Building, sessions: [
   }
 
   if original is some(given) { return amend_year(given, options.year, house, sessions) }
-  deal_year(options, house, sessions)
+  deal_year(options.carry, options.year, house, sessions)
 }
 
 fn run(options: Options) {
@@ -425,7 +231,7 @@ fn run(options: Options) {
     save(file.path(), plan.to_ledger(options.year, house.name, house.households), original)
   }
 
-  warn_of_shortfalls(house.households, plan.rota.entries)
+  shortfall.warn_of_all(house.households, plan.rota.entries)
 
   var title = "Laundry rota for {house.name}, {options.year}\n"
   if options.keep_until is some(until) { title.add("Amended, and kept until {until}\n") }
