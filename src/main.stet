@@ -3,17 +3,16 @@
 // Deals a year of laundry sessions, and prints the door chart and each household's tally.
 import cli
 import io
-import json
 import time
 import ./almanac
 import ./building { Building }
 import ./chart
 import ./door { Plan }
-import ./ledger { Ledger }
+import ./ledger
 import ./messages { Failure, warn }
-import ./naming { is_same_name }
 import ./planning { Original, amend_year, deal_year }
 import ./rota
+import ./saving { save }
 import ./shortfall
 import ./timetable { Session }
 
@@ -46,60 +45,6 @@ fn read_building(file: cli.File) -> Building {
 
   source = io.read(file.path()) catch e { fail Failure { message: "{e}" } }
   building.read(source) catch e { fail Failure { message: "{file}: {e}" } }
-}
-
-// A year may be dealt again, but a slip on the command line mustn't destroy another year's tallies,
-// the earlier years that were carried into this one, an amended chart, or the building file.
-fn save(path: Path, tallies: Ledger, original: Original?) {
-  proved require tallies.building is not none
-  claim never uses files except [io.update, io.is_same_file]
-  claim io.update.calls.size <= 1
-
-  io.update(path, existing => {
-    claim if succeeds { json.spells(result, tallies) }
-    claim if succeeds and existing is some(bytes) and not bytes.is_empty() {
-      json.decode_strict<Ledger>(bytes) returns replaced
-        and replaced.year == tallies.year
-        and (replaced.building is not some(owner)
-          or (tallies.building is some(own) and is_same_name(owner, own)))
-        and (tallies.is_carried or not replaced.is_carried)
-        and (tallies.is_amended() or not replaced.is_amended())
-    }
-
-    if existing is some(bytes) and not bytes.is_empty() {
-      saved = ledger.read(bytes, tallies.year) catch _ {
-        fail Failure { message: "won't replace {path}, which isn't the tallies of {tallies.year}" }
-      }
-
-      own = tallies.building else panic("new tallies have the building's name")
-      if saved.other_building(own) is some(owner) {
-        advice: LogLine = "save {own} to another file"
-        fail Failure { message: "won't replace {path}, which was saved for {owner}: {advice}" }
-      }
-
-      if saved.is_amended() and not tallies.is_amended() {
-        advice: LogLine = "give --amend, or remove the file to start afresh"
-        fail Failure { message: "won't replace {path}, which has been amended: {advice}" }
-      }
-
-      if saved.is_carried and not tallies.is_carried {
-        remedy: LogLine = if tallies.is_amended() { "amend that file" } else { "give --carry" }
-        advice: LogLine = "{remedy}, or remove the file to start afresh"
-        fail Failure { message: "won't replace {path}, which was dealt with --carry: {advice}" }
-      }
-
-      // Another run may have put a newer chart on the door since this one read the file.
-      if original is some(read)
-          and bytes != read.source
-          and io.is_same_file(path, read.file.path()) {
-        fail Failure { message: "won't replace {path}, which changed meanwhile: amend it again" }
-      }
-    }
-
-    tallies.to_text().into_bytes()
-  }) catch io.Error(e) {
-    fail Failure { message: "the tallies weren't saved: {e}" }
-  }
 }
 
 fn read_original(options: Options) -> Original? {
@@ -175,25 +120,18 @@ fn run(options: Options) {
   }
 
   // What's saved is how that year closed, and it's saved before any chart is printed.
-  claim before save(_, saved, _) {
-    last plan_year returned plan
+  claim before save(path, saved, _, _) {
+    options.save is some(file)
+      and path == file.path()
+      and last plan_year returned plan
       and last read_building returned house
       and identical(saved, plan.to_ledger(options.year, house.name, house.households))
+      and saved.year == options.year
+      and saved.building == house.name
+      and saved.is_amended() == (options.amend is not none)
+      and (options.amend is not none or saved.is_carried == (options.carry is not none))
   }
 
-  claim before save(_, saved, _) {
-    saved.year == options.year and saved.is_amended() == (options.amend is not none)
-  }
-
-  claim before save(_, saved, _) {
-    options.amend is not none or saved.is_carried == (options.carry is not none)
-  }
-
-  claim before save(_, saved, _) {
-    last read_building returned house and saved.building == house.name
-  }
-
-  claim before save(path, _, _) { options.save is some(file) and path == file.path() }
   claim before io.with_stdout(_) { options.save is none or save returned _ }
 
   // The chart and the tables are drawn from that same dealing, and lost output is a failure.
@@ -228,7 +166,8 @@ fn run(options: Options) {
 
   // This comes first, so that no chart goes on the door without its tallies.
   if options.save is some(file) {
-    save(file.path(), plan.to_ledger(options.year, house.name, house.households), original)
+    saved = plan.to_ledger(options.year, house.name, house.households)
+    save(file.path(), saved, house.name, original)
   }
 
   shortfall.warn_of_all(house.households, plan.rota.entries)
