@@ -217,6 +217,8 @@ fn Roster.seat(self, household: Household) -> Seat {
 }
 
 fn Roster.is_stale(self, owner: Str) -> Bool {
+  claim result == is_stale(owner, @chart, @unlisted, @until)
+
   @unlisted.has(owner) and not @is_named_lately(owner)
 }
 
@@ -327,7 +329,7 @@ spec fn is_from_carried(household: Household, chart: Door, until: time.Date) -> 
     and not (household.starts_like is some(other) and has_name_on_chart(other, chart, until))
 }
 
-pub spec fn gets_old_tally(household: Household, chart: Door, until: time.Date) -> Bool {
+spec fn gets_old_tally(household: Household, chart: Door, until: time.Date) -> Bool {
   is_from_carried(household, chart, until)
     and ledger.opens_with_old_tally(household, chart.carried else Carried {})
 }
@@ -346,13 +348,12 @@ spec fn is_stale(name: Str, chart: Door, unlisted: Unlisted, until: time.Date) -
   ledger.is_unlisted(name, unlisted) and not has_recent_session(name, chart, until)
 }
 
-pub spec fn gets_stale_tally(
+spec fn gets_stale_tally(
   household: Household,
   chart: Door,
   unlisted: Unlisted,
   until: time.Date,
 ) -> Bool {
-  opaque
   goes_on_from(household, chart, until) is some(owner) and is_stale(owner, chart, unlisted, until)
 }
 
@@ -369,6 +370,7 @@ pub spec fn warning_for(
   unlisted: Unlisted,
   until: time.Date,
 ) -> Warning? {
+  opaque
   name = household.name
   if gets_old_tally(household, chart, until) { return :old_tally(name) }
   if gets_stale_tally(household, chart, unlisted, until) {

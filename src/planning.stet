@@ -133,20 +133,10 @@ pub fn amend_year(original: Original, year: Year, house: Building, sessions: [Se
   }
 
   claim if succeeds {
-    any amendment.amend(chart, _, until, _, _) returned _ {
-      every household in house.households {
-        if amendment.gets_old_tally(household, chart, until) {
-          warn(:old_tally(household.name)) called
-        }
-      }
-    }
-  }
-
-  claim if succeeds {
     any amendment.amend(chart, unlisted, until, _, _) returned _ {
       every household in house.households {
-        if amendment.gets_stale_tally(household, chart, unlisted, until) {
-          is_warned_of_stale_tally(household.name) or warn(:old_tally(household.name)) called
+        if amendment.warning_for(household, chart, unlisted, until) is some(warning) {
+          warn(warning) called
         }
       }
     }
@@ -161,10 +151,6 @@ pub fn amend_year(original: Original, year: Year, house: Building, sessions: [Se
 
   warn_of_each(amended.warnings)
   amended.plan
-}
-
-spec fn is_warned_of_stale_tally(name: Text) -> Bool {
-  warn(:stale_tally(name, false)) called or warn(:stale_tally(name, true)) called
 }
 
 // Another building's name is only a warning here, so that a renamed building can go on.
