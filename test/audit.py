@@ -55,7 +55,7 @@ def read_chart(report, year):
 
 
 def audit_regulars(line, date, session, name, is_closed, counts):
-    """Whoever has or loses the session is a regular, if there's one that rule 3 lets have it."""
+    """Whoever has or loses the session is a regular, if there's one that rule 3 in NOTES.md lets have it."""
     if session["popular"]:
         popular = {each["name"]: counts[each["name"], True] for each in line}
         turns = {who: count["had"] + is_closed * (count["lost"] - count["made up"]) for who, count in popular.items()}
@@ -102,6 +102,11 @@ def copy_of(counts):
     return collections.defaultdict(collections.Counter, {key: count.copy() for key, count in counts.items()})
 
 
+def copy_tally(counts, name, source, owner):
+    for is_popular in [True, False]:
+        counts[name, is_popular] = source[owner, is_popular].copy()
+
+
 def move_in(building, known, last_year, counts):
     """Starts those that weren't there last year, and returns those that the caretaker must be warned of."""
     carried, from_zero, from_old = copy_of(counts), set(), set()
@@ -110,8 +115,7 @@ def move_in(building, known, last_year, counts):
         if name in last_year:
             continue
         like = household.get("starts_like", name)
-        for is_popular in [True, False]:
-            counts[name, is_popular] = carried[like, is_popular].copy()
+        copy_tally(counts, name, carried, like)
         if like not in last_year:
             (from_old if like in known else from_zero).add(name)
     return from_zero, from_old
@@ -154,6 +158,10 @@ def run(building, year, *options):
     return subprocess.run(command, capture_output=True, encoding="utf-8")
 
 
+def amend(building, year, until):
+    return run(building, year, "--amend", f"{year}.json", "--keep-until", str(until))
+
+
 def sessions_on(building, report, year):
     """Yields each date, session and cell, in the order that they're printed."""
     for date, cells in read_chart(report, year):
@@ -168,6 +176,10 @@ Door = collections.namedtuple("Door", "report names listed added opening closing
 
 # What a year was dealt from: the counts, who had a tally, and who was there the year before.
 Carried = collections.namedtuple("Carried", "counts known last_year")
+
+# The part of a chart that an amendment keeps: what its cells have to say now, each holder with the date
+# and hours, the last date that names each household, and the tallies as they stand at its end.
+Kept = collections.namedtuple("Kept", "cells held last_named standing")
 
 
 def keep_session(building, date, session, text, counts):
@@ -190,7 +202,7 @@ def keep_session(building, date, session, text, counts):
 def audit_refusal(building, year, until):
     """Returns the message of an amendment that has to be refused."""
     saved = pathlib.Path(f"{year}.json").read_bytes()
-    result = run(building, year, "--amend", f"{year}.json", "--keep-until", str(until))
+    result = amend(building, year, until)
     assert (result.returncode, result.stdout) == (1, "") and pathlib.Path(f"{year}.json").read_bytes() == saved
     return result.stderr
 
@@ -212,54 +224,81 @@ def audit_moves(building, year, until, door):
     return date
 
 
+def replay_kept(building, year, until, door):
+    kept = Kept(cells=[], held=[], last_named={}, standing=copy_of(door.opening))
+    for date, session, text in sessions_on(building, door.report, year):
+        if date <= until:
+            cell, holder = keep_session(building, date, session, text, kept.standing)
+            kept.cells.append(cell)
+            kept.held.append((holder, date, session["hours"]))
+            kept.last_named.update(dict.fromkeys(CELL.fullmatch(text).group("holder", "loser"), date))
+    return kept
+
+
+def tally_owner(household, on_chart, carried):
+    """Returns whose tally a listed household goes on from. There may be no such tally."""
+    name = household["name"]
+    like = household.get("starts_like", name)
+    if name in on_chart:
+        return name
+    return name if like not in on_chart and name in carried.last_year else like
+
+
+def must_be_refused(listed, kept, owners, has_tally):
+    rules_out_kept = any(holder in listed and not can_take(listed[holder], date, hours) for holder, date, hours in kept.held)
+    starts_like_nobody = any("starts_like" in listed[name] and owner not in has_tally for name, owner in owners.items())
+    return rules_out_kept or starts_like_nobody
+
+
+def tally_warnings(owners, on_chart, carried, up_to_date):
+    """Returns the households that the caretaker must be warned of, by the kind of warning."""
+    warned = {"from_zero": set(), "from_old": set(), "from_stale": set(), "keeps_stale": set()}
+    for name, owner in owners.items():
+        if owner not in on_chart and owner not in carried.last_year:
+            warned["from_old" if owner in carried.known else "from_zero"].add(name)
+        elif owner not in up_to_date:
+            warned["keeps_stale" if name in on_chart else "from_stale"].add(name)
+    return warned
+
+
+def tallies_with_newcomers(tallies, owners, on_chart, kept, carried):
+    """Returns the carried tallies, with `tallies` for those on the chart, and its owner's for each newcomer."""
+    result = copy_of(carried.counts)
+    for name in on_chart:
+        copy_tally(result, name, tallies, name)
+    for name in owners.keys() - on_chart:
+        copy_tally(result, name, kept.standing if owners[name] in on_chart else carried.counts, owners[name])
+    return result
+
+
+def audit_amended_chart(building, year, until, report, kept, counts):
+    """Checks the kept cells and the rest. `counts` goes from the end of `until` to the end of the year."""
+    assert report.splitlines()[1] == f"Amended, and kept until {until}"
+    cells = list(sessions_on(building, report, year))
+    assert [text for _, _, text in cells[:len(kept.cells)]] == kept.cells
+    for date, session, text in cells[len(kept.cells):]:
+        audit_session(building, date, session, text, counts)
+
+
 def audit_amendment(building, year, until, door, carried):
     """Amends the chart, and returns the new one, or the same one if that had to be refused."""
     until = audit_moves(building, year, until, door)
     listed = {household["name"]: household for household in building["households"]}
-    counts, kept, named, is_refused = copy_of(door.opening), [], set(), False
-    up_to_date = set(door.listed)  # Anybody else's tally is stale.
-    for date, session, text in sessions_on(building, door.report, year):
-        if date <= until:
-            cell, holder = keep_session(building, date, session, text, counts)
-            kept.append(cell)
-            named.update(CELL.fullmatch(text).group("holder", "loser"))
-            if (until - date).days < 28:
-                up_to_date.update(CELL.fullmatch(text).group("holder", "loser"))
-            is_refused |= holder in listed and not can_take(listed[holder], date, session["hours"])
-
-    on_chart = [name for name in door.names if name in named or name not in door.added]
-    opening, from_zero, from_old, from_stale = copy_of(carried.counts), set(), set(), set()
-    for is_popular in [True, False]:
-        opening.update({(name, is_popular): door.opening[name, is_popular].copy() for name in on_chart})
-    closing = copy_of(opening)
-    closing.update({key: count for key, count in counts.items() if key[0] in on_chart})
-    for name in listed.keys() - on_chart:
-        like = listed[name].get("starts_like", name)
-        source = counts if like in on_chart else carried.counts
-        if like not in on_chart:
-            like = name if name in carried.last_year else like
-            is_refused |= "starts_like" in listed[name] and like not in carried.known
-            if like not in carried.last_year:
-                (from_old if like in carried.known else from_zero).add(name)
-        if like not in up_to_date and name not in from_zero | from_old:
-            from_stale.add(name)
-        for is_popular in [True, False]:
-            opening[name, is_popular] = source[like, is_popular].copy()
-            closing[name, is_popular] = source[like, is_popular].copy()
-
-    if is_refused:
+    kept = replay_kept(building, year, until, door)
+    on_chart = [name for name in door.names if name in kept.last_named or name not in door.added]
+    owners = {name: tally_owner(household, on_chart, carried) for name, household in listed.items()}
+    if must_be_refused(listed, kept, owners, has_tally=carried.known.union(on_chart)):
         audit_refusal(building, year, until)
         return door
 
-    result = run(building, year, "--amend", f"{year}.json", "--keep-until", str(until))
+    result = amend(building, year, until)
     assert result.returncode == 0, result.stderr
-    assert result.stdout.splitlines()[1] == f"Amended, and kept until {until}"
-    stale = {"from_stale": from_stale, "keeps_stale": (listed.keys() & on_chart) - up_to_date}
-    audit_warnings(result.stderr, from_zero=from_zero, from_old=from_old, **stale, **shortfalls(building, result.stdout, year))
-    cells = list(sessions_on(building, result.stdout, year))
-    assert [text for _, _, text in cells[:len(kept)]] == kept
-    for date, session, text in cells[len(kept):]:
-        audit_session(building, date, session, text, closing)
+    up_to_date = door.listed | {name for name, date in kept.last_named.items() if (until - date).days < 28}
+    audit_warnings(result.stderr, **tally_warnings(owners, on_chart, carried, up_to_date), **shortfalls(building, result.stdout, year))
+
+    opening = tallies_with_newcomers(door.opening, owners, on_chart, kept, carried)
+    closing = tallies_with_newcomers(kept.standing, owners, on_chart, kept, carried)
+    audit_amended_chart(building, year, until, result.stdout, kept, closing)
     names = list(listed) + [name for name in on_chart if name not in listed]
     audit_tallies(result.stdout, names, opening, closing)
     added = {name for name in names if name in door.added or name not in on_chart}
