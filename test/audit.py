@@ -404,39 +404,61 @@ def random_moves(households, years):
     return moves
 
 
-random.seed(1)
-for size in [1, 2, 3, 5, 7, 12, 20, 30]:
-    three_years = [2026, 2027, 2028]  # 2026 has 53 weeks, and 2028 is a leap year.
-    audit(random_building(size, random.choice([3, 4, 6]), three_years), three_years)
+THREE_YEARS = [2026, 2027, 2028]  # 2026 has 53 weeks, and 2028 is a leap year.
 
-# This is far more than share one laundry room: 300 households, and sessions round the clock.
-audit(random_building(300, 1, [2028]), [2028], amendments=1)
 
-# Berg is away for a year and comes back. Dahl starts from zero, Ek like Berg who has just left, and
-# Farah like Chen who stays. In the last year, Ek and Farah go on from their own tallies.
-berg, chen, dahl = {"name": "Berg", "weeks": "odd"}, {"name": "Chen"}, {"name": "Dahl"}
-ek, farah = {"name": "Ek", "starts_like": "Berg"}, {"name": "Farah", "starts_like": "Chen"}
-moves = {2026: [berg, chen], 2027: [chen, dahl, ek, farah], 2028: [berg, chen, dahl, ek, farah]}
-audit(random_building(0, 4, three_years), three_years, moves)
+def closed_on_fridays(building):
+    """The room closes every week, so some households leave while they're owed."""
+    return {**building, "closures": building["closures"] + [{"days": ["friday"], "reason": "Cleaning"}]}
 
-# Six households come and go for twelve years. The room closes every week, so some leave while they're owed.
-for _ in range(4):
+
+def buildings_of_every_size():
+    for size in [1, 2, 3, 5, 7, 12, 20, 30]:
+        audit(random_building(size, random.choice([3, 4, 6]), THREE_YEARS), THREE_YEARS)
+
+
+def far_more_than_share_one_room():
+    """There are 300 households, and sessions round the clock."""
+    audit(random_building(300, 1, [2028]), [2028], amendments=1)
+
+
+def each_way_to_move_in():
+    """Berg is away for a year and comes back. Dahl starts from zero, Ek like Berg who has just left, and
+    Farah like Chen who stays. In the last year, Ek and Farah go on from their own tallies."""
+    berg, chen, dahl = {"name": "Berg", "weeks": "odd"}, {"name": "Chen"}, {"name": "Dahl"}
+    ek, farah = {"name": "Ek", "starts_like": "Berg"}, {"name": "Farah", "starts_like": "Chen"}
+    moves = {2026: [berg, chen], 2027: [chen, dahl, ek, farah], 2028: [berg, chen, dahl, ek, farah]}
+    audit(random_building(0, 4, THREE_YEARS), THREE_YEARS, moves)
+
+
+def twelve_years_of_moves():
     years = range(2026, 2038)
-    building = random_building(6, 6, years)
-    building["closures"].append({"days": ["friday"], "reason": "Cleaning"})
-    audit(building, years, random_moves(building["households"], years))
+    for _ in range(4):
+        building = closed_on_fridays(random_building(6, 6, years))
+        audit(building, years, random_moves(building["households"], years))
 
-# Each year is amended several times, for moves, closures and wishes, before it's carried into the next.
-for _ in range(3):
+
+def years_amended_again_and_again():
+    """Each year is amended for moves, closures and wishes, before it's carried into the next."""
     years = range(2026, 2030)
-    building = random_building(7, 6, years)
-    building["closures"].append({"days": ["friday"], "reason": "Cleaning"})
-    audit(building, years, random_moves(building["households"], years), amendments=6)
+    for _ in range(3):
+        building = closed_on_fridays(random_building(7, 6, years))
+        audit(building, years, random_moves(building["households"], years), amendments=6)
 
-# Households have regular times, often the same ones, and amendments change them.
-for size, session_length, years, amendments in [(7, 6, three_years, 4), (12, 4, three_years, 4), (300, 6, [2028], 0)]:
-    building = random_building(size, session_length, years)
-    building["closures"].append({"days": ["friday"], "reason": "Cleaning"})
-    for household in building["households"]:
-        household["regular"] = random_regular(years)
-    audit(building, years, amendments=amendments)
+
+def regular_times():
+    """Households often have the same ones, and amendments change them."""
+    for size, session_length, years, amendments in [(7, 6, THREE_YEARS, 4), (12, 4, THREE_YEARS, 4), (300, 6, [2028], 0)]:
+        building = closed_on_fridays(random_building(size, session_length, years))
+        for household in building["households"]:
+            household["regular"] = random_regular(years)
+        audit(building, years, amendments=amendments)
+
+
+random.seed(1)
+buildings_of_every_size()
+far_more_than_share_one_room()
+each_way_to_move_in()
+twelve_years_of_moves()
+years_amended_again_and_again()
+regular_times()
