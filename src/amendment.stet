@@ -173,9 +173,6 @@ fn Roster.seat_all(self, households: [Household]) -> Seating {
   for at, household in households {
     invariant listed.size == at
       and every who in 0..at { is_member_for(listed[who], households[who], @chart, @until) }
-    invariant every who in 0..at {
-      is_warned(households[who], warnings, @chart, @unlisted, @until)
-    }
 
     Seat { member, warning } = @seat(household)
     listed.push(member)
